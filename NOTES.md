@@ -1,0 +1,16 @@
+# Notes
+
+## Open questions
+- **Grams give percentages away.** Whoever weighs a batch can divide a step by the batch size, and so learn each bin's share. The spec asks for both numbers, so this service can only keep back what's in each bin, and never states a percentage. Is that enough?
+- **May a batch leave an ingredient out?** In a very small batch, a share can round to 0 g. That batch is refused, since it wouldn't be the blend.
+- **May floor staff see a blend's name, or choose an old version?** They may do neither. A name such as "Jasmine Green" names an ingredient, so they start a batch by the blend's number, and get its newest version.
+- **Do ingredients move between bins?** The spec doesn't say so, and no route edits or removes an ingredient. A bin is therefore taken for good.
+
+## What must always hold
+1. Floor staff never see an ingredient's name or a percentage, even in an error.
+2. A version is accepted only if it totals exactly 100% and its ingredients' origins satisfy its claim.
+3. An accepted version never changes.
+4. A batch's weights add up to its size, and each is less than a gram from its exact share.
+5. A batch as weighed honors its version's origin claim.
+6. Asking where an ingredient went finds every batch that used it, once, with the grams that the floor was told to weigh.
+7. Floor staff see only the batches that they started.
