@@ -1,5 +1,6 @@
 // What makes a recipe acceptable. A Recipe's fields are private, so code that serves floor staff
 // can hold one without being able to show it.
+part weighing
 
 // With four places, one unit is a millionth of the whole.
 pub type Percent = Decimal(4) where 0 < it <= 100

@@ -1,0 +1,211 @@
+// Turns a recipe into whole grams for one batch.
+part of recipe
+
+pub type BatchGrams = Int where 1 <= it <= 1_000_000_000
+
+pub data Weight { ingredient_id: Int, grams: Int }
+
+// Some ingredient would round to nothing. This doesn't say which, since floor staff are told.
+pub data TooSmall {}
+
+// Returns a weight for each line of the recipe, in the same order.
+pub fn Recipe.weigh(self, size: BatchGrams) -> List<Weight> {
+  claim if succeeds {
+    result.size == @lines.size and result.sum(weight => weight.grams) == size
+  }
+
+  // Every ingredient is weighed, and is less than a gram from its exact share.
+  claim if succeeds {
+    every i in 0..@lines.size {
+      result[i].ingredient_id == @lines[i].ingredient_id
+        and result[i].grams >= 1
+        and (result[i].grams * 1_000_000 - size * @lines[i].percent.units).abs() < 1_000_000
+    }
+  }
+
+  claim if succeeds and @origin_claim is some(promise) {
+    grams_from(promise.region, @lines, result) * 1_000_000 >= size * promise.min_percent.units
+  }
+
+  // A batch is never refused if each exact share is a gram or more.
+  claim if @lines.all(line => size * line.percent.units >= 1_000_000) { succeeds }
+  claim never panics
+  claim terminates
+
+  var portions = @rounded_down(size)
+  share_leftovers(edit portions, size, @promised(size))
+  if portions.any(portion => portion.grams == 0) { fail TooSmall {} }
+
+  weights =
+    portions.map(portion => Weight { ingredient_id: portion.ingredient_id, grams: portion.grams })
+  if @origin_claim is some(promise) {
+    proof same_grams(promise.region, @lines, portions, weights)
+  }
+
+  weights
+}
+
+spec fn grams_from(region: Str, lines: [Line], weights: [Weight]) -> Int {
+  range_list(0, lines.size).sum(i => if lines[i].region == region { weights[i].grams } else { 0 })
+}
+
+// An amount in millionths of a gram. A batch's size times a Percent's units is exactly that.
+type Micrograms = Int where 0 <= it <= 1_000_000_000_000_000
+type Grams = Int where 0 <= it <= 1_000_000_000
+
+// One line's part of a batch. It `is_claimed` if it counts toward the origin claim.
+data Portion { ingredient_id: Int, is_claimed: Bool, exact: Micrograms, grams: Grams }
+
+fn Portion.shortfall(self) -> Int { @exact - @grams * whole }
+
+// The least that has to come from the claimed region.
+fn Recipe.promised(self, size: BatchGrams) -> Micrograms {
+  if @origin_claim is some(promise) { size * promise.min_percent.units } else { 0 }
+}
+
+fn Recipe.rounded_down(self, size: BatchGrams) -> List<Portion> {
+  claim result.size == @lines.size
+  claim every i in 0..result.size {
+    result[i].ingredient_id == @lines[i].ingredient_id
+      and result[i].is_claimed == is_claimed(@lines[i], @origin_claim)
+      and result[i].exact == size * @lines[i].percent.units
+      and 0 <= result[i].shortfall() < whole
+  }
+
+  claim exact_total(result) == size * whole and exact_claimed(result) >= @promised(size)
+
+  portions = @lines.map(line => {
+    exact = size * line.percent.units
+    Portion {
+      ingredient_id: line.ingredient_id,
+      is_claimed: is_claimed(line, @origin_claim),
+      exact,
+      grams: exact / whole,
+    }
+  })
+
+  proof sum_scaled(@lines, size, line => line.percent.units, line => size * line.percent.units)
+  if @origin_claim is some(promise) {
+    proof sum_scaled(
+      @lines,
+      size,
+      line => if line.region == promise.region { line.percent.units } else { 0 },
+      line => if line.region == promise.region { size * line.percent.units } else { 0 },
+    )
+  }
+
+  portions
+}
+
+fn is_claimed(line: Line, origin_claim: OriginClaim?) -> Bool {
+  origin_claim is some(promise) and line.region == promise.region
+}
+
+// The grams that are left go one at a time to the portion that is furthest short, but only to the
+// claimed region's until it has what was promised. Rounding therefore never breaks a claim: while
+// the region has too little, one of its portions is still short, and a gram is still left for it.
+fn share_leftovers(edit portions: List<Portion>, size: BatchGrams, promised: Micrograms) {
+  proved require portions.size <= max_lines
+  proved require every portion in portions { 0 <= portion.shortfall() < whole }
+  proved require exact_total(portions) == size * whole and exact_claimed(portions) >= promised
+  claim is_rounding_of(old portions, portions)
+  claim grams_total(portions) == size and grams_claimed(portions) * whole >= promised
+
+  proof shortfalls_add_up(portions)
+  while portions.sum(portion => portion.grams) < size {
+    invariant is_rounding_of(old portions, portions)
+    invariant exact_total(portions) == size * whole and exact_claimed(portions) >= promised
+    invariant grams_total(portions) <= size
+    invariant grams_claimed(portions) * whole >= promised
+      or every portion in portions { portion.is_claimed or portion.shortfall() >= 0 }
+    decreases size - grams_total(portions)
+
+    proof shortfalls_add_up(portions)
+    claimed = portions.sum(portion => if portion.is_claimed { portion.grams } else { 0 })
+    at = furthest_short(portions, only_claimed: claimed * whole < promised)
+      else panic("a gram is left over, so some portion is short")
+    portions[at].grams += 1
+  }
+
+  proof shortfalls_add_up(portions)
+}
+
+// Of two that are equally short, this picks the earlier.
+fn furthest_short(portions: [Portion], only_claimed: Bool) -> Int? {
+  claim if result is some(at) {
+    0 <= at < portions.size
+      and portions[at].shortfall() > 0
+      and (portions[at].is_claimed or not only_claimed)
+  }
+
+  claim if result is none {
+    every portion in portions {
+      if portion.is_claimed or not only_claimed { portion.shortfall() <= 0 }
+    }
+  }
+
+  var best: Int? = none, most = 0
+  for at, portion in portions {
+    invariant if best is some(found) {
+      0 <= found < at
+        and most > 0
+        and portions[found].shortfall() == most
+        and (portions[found].is_claimed or not only_claimed)
+    } else {
+      most == 0 and every earlier in portions[..at] {
+        if earlier.is_claimed or not only_claimed { earlier.shortfall() <= 0 }
+      }
+    }
+
+    if (portion.is_claimed or not only_claimed) and portion.shortfall() > most {
+      best = at
+      most = portion.shortfall()
+    }
+  }
+
+  best
+}
+
+// ## Terms and lemmas for the proof
+
+spec fn exact_total(portions: [Portion]) -> Int { portions.sum(portion => portion.exact) }
+spec fn grams_total(portions: [Portion]) -> Int { portions.sum(portion => portion.grams) }
+
+spec fn exact_claimed(portions: [Portion]) -> Int {
+  portions.sum(portion => if portion.is_claimed { portion.exact } else { 0 })
+}
+
+spec fn grams_claimed(portions: [Portion]) -> Int {
+  portions.sum(portion => if portion.is_claimed { portion.grams } else { 0 })
+}
+
+// Only the grams differ, and each is within a gram of exact.
+spec fn is_rounding_of(before: [Portion], after: [Portion]) -> Bool {
+  before.size == after.size and every i in 0..after.size {
+    after[i].ingredient_id == before[i].ingredient_id
+      and after[i].is_claimed == before[i].is_claimed
+      and after[i].exact == before[i].exact
+      and -whole < after[i].shortfall() < whole
+  }
+}
+
+// What the portions' shortfalls say about the shortfall of the batch, and of its claimed part.
+proof fn shortfalls_add_up(portions: [Portion]) {
+  spec overall = exact_total(portions) - grams_total(portions) * whole
+  spec claimed = exact_claimed(portions) - grams_claimed(portions) * whole
+  claim if portions.all(each => each.shortfall() >= 0) { overall >= 0 }
+  claim if portions.all(each => each.shortfall() <= 0) { overall <= 0 }
+  claim if portions.all(each => not each.is_claimed or each.shortfall() <= 0) { claimed <= 0 }
+  claim if portions.all(each => each.is_claimed or each.shortfall() >= 0) { claimed <= overall }
+
+  if portions.size > 0 { shortfalls_add_up(portions[..portions.size - 1]) }
+}
+
+proof fn same_grams(region: Str, lines: [Line], portions: [Portion], weights: [Weight]) {
+  require lines.size == portions.size == weights.size
+  require every i in 0..lines.size {
+    portions[i].is_claimed == (lines[i].region == region) and portions[i].grams == weights[i].grams
+  }
+
+  claim grams_from(region, lines, weights) == grams_claimed(portions)
+}
