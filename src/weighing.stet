@@ -111,7 +111,6 @@ fn share_leftovers(edit portions: List<Portion>, size: BatchGrams, promised: Mic
   claim is_rounding_of(old portions, portions)
   claim grams_total(portions) == size and grams_claimed(portions) * whole >= promised
 
-  proof shortfalls_add_up(portions)
   while portions.sum(portion => portion.grams) < size {
     invariant is_rounding_of(old portions, portions)
     invariant exact_total(portions) == size * whole and exact_claimed(portions) >= promised
