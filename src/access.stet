@@ -76,3 +76,13 @@ pub Ingredients is row_ids.Table {
 }
 
 pub fn ingredients(_: Blender) -> sql.Writable<Ingredients, sql.Everyone> { Ingredients.rows() }
+
+pub type Blends {}
+Blends is tables.Shared { name = "blend" }
+
+pub Blends is row_ids.Table {
+  Key = Int
+  fn column() -> row_ids.Column { Blends.whole().ids_in("id") }
+}
+
+pub fn blends(_: Blender) -> sql.Writable<Blends, sql.Everyone> { Blends.rows() }

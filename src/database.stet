@@ -34,5 +34,6 @@ pub Migrations is db.Schema {
           bin text not null unique)
         """,
     ),
+    db.step("create_blend", "create table blend (id bigserial primary key, name text not null)"),
   ]
 }

@@ -2,8 +2,9 @@
 import error
 import json { Json }
 import sql { Row }
-import server/db { Tx }
+import server/db { Page, Tx }
 import server/http { Created }
+import server/owned
 import server/row_ids { Id }
 import server/verbs { Verbs }
 import ./access { Blender, Ingredients }
@@ -11,6 +12,7 @@ import ./names { BinCode, Name }
 
 pub fn add_routes(edit router: http.Router<Text>) {
   router.change("POST /ingredients", add_ingredient)
+  router.read("GET /ingredients", list_ingredients)
 }
 
 data NewIngredient is Json { name: Name, region: Name, bin: BinCode }
@@ -23,4 +25,8 @@ fn add_ingredient(blender: Blender, edit tx: Tx, new: NewIngredient) -> Created<
     on conflict (bin) do nothing returning *
     """)
   Created(added else fail error.conflict("that bin holds another ingredient", code: "bin_taken"))
+}
+
+fn list_ingredients(blender: Blender, paging: owned.Wanted<100>) -> Page<Ingredient> {
+  db.page<Ingredient>(access.ingredients(blender), "id", paging.page())
 }

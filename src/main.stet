@@ -10,12 +10,14 @@ import server/db { Db, Tx }
 import server/http
 import ./access { Role }
 import ./accounts
+import ./blends
 import ./database
 import ./ingredients
 
 fn add_routes(edit router: http.Router<Text>) {
   accounts.add_routes(edit router)
   ingredients.add_routes(edit router)
+  blends.add_routes(edit router)
   router.health("/healthz", () => true)
 }
 

@@ -71,3 +71,38 @@ test "an ingredient needs a name, a region and a bin code that spells nothing" {
     expect add_ingredient(bea, "Keemun", "Anhui", "KEEMUN-1").status() == 400
   })
 }
+
+// The ingredients get the ids 1, 2 and 3. Their bins are in another order.
+fn stock_shelves(blender: TestClient) {
+  expect add_ingredient(blender, "Halmari Gold", "Assam", "C-3").status() == 201
+  expect add_ingredient(blender, "Uva Highlands", "Ceylon", "A-1").status() == 201
+  expect add_ingredient(blender, "Mangalam Tips", "ASSAM", "B-2").status() == 201
+}
+
+test "blenders share one list of ingredients, a page at a time" {
+  with_server(() => {
+    stock_shelves(hire("bea", :blender))
+    ben = hire("ben", :blender)
+    first = ben.get("/ingredients?limit=2")
+    expect first.int_at("items.size") == 2
+    expect ben.get("/ingredients?after={first.text_at("next")}").json_at("items")
+      == `[{"id":3,"name":"Mangalam Tips","region":"assam","bin":"B-2"}]`
+    expect hire("flo", :floor).get("/ingredients").status() == 403
+  })
+}
+
+// ## Blends
+
+fn add_blend(blender: TestClient, name: Str) -> Int {
+  blender.post("/blends", json.object().text("name", name).finish()).int_at("id")
+}
+
+test "only blenders add and list blends" {
+  with_server(() => {
+    (bea, flo) = (hire("bea", :blender), hire("flo", :floor))
+    expect add_blend(bea, "Breakfast") == 1
+    expect flo.post("/blends", `{"name":"Mine"}`).status() == 403
+    expect flo.get("/blends").status() == 403
+    expect bea.get("/blends").json_at("items") == `[{"id":1,"name":"Breakfast"}]`
+  })
+}
