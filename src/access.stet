@@ -40,13 +40,13 @@ pub fn sign_in(request: http.SignInRequest, admin_token: keys.Key) -> auth.SignI
   })
 }
 
-pub check Blender {}
+pub check Blender { pub account_id: Int }
 
 pub Blender is verbs.Caller<Text> {
   checks = ["blender"]
   fn admit(take by: SignedIn<Text>, _given: (), edit _tx: verbs.NoDatabase) -> Blender {
     if by.role != Int(Role.blender) { fail error.forbidden() }
-    Blender {}
+    Blender { account_id: by.id.to_int() else panic("sign_in gives each caller a number") }
   }
 }
 
@@ -86,3 +86,13 @@ pub Blends is row_ids.Table {
 }
 
 pub fn blends(_: Blender) -> sql.Writable<Blends, sql.Everyone> { Blends.rows() }
+
+pub type Versions {}
+Versions is tables.Shared { name = "version" }
+
+pub fn versions(_: Blender) -> sql.Writable<Versions, sql.Everyone> { Versions.rows() }
+
+pub type Lines {}
+Lines is tables.Shared { name = "line" }
+
+pub fn lines(_: Blender) -> sql.Writable<Lines, sql.Everyone> { Lines.rows() }

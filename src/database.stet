@@ -35,5 +35,26 @@ pub Migrations is db.Schema {
         """,
     ),
     db.step("create_blend", "create table blend (id bigserial primary key, name text not null)"),
+    db.step(
+      "create_version",
+      """
+        create table version (
+          id bigserial primary key,
+          blend_id bigint not null references blend,
+          number bigint not null check (number >= 1),
+          claim_region text,
+          claim_percent numeric(7, 4) check (claim_percent > 0 and claim_percent <= 100),
+          created_by bigint not null references account,
+          created_at timestamptz not null default now(),
+          unique (blend_id, number),
+          check ((claim_region is null) = (claim_percent is null)));
+        create table line (
+          version_id bigint not null references version,
+          ingredient_id bigint not null references ingredient,
+          percent numeric(7, 4) not null check (percent > 0 and percent <= 100),
+          primary key (version_id, ingredient_id));
+        create index line_by_ingredient on line (ingredient_id)
+        """,
+    ),
   ]
 }

@@ -13,11 +13,13 @@ import ./accounts
 import ./blends
 import ./database
 import ./ingredients
+import ./versions
 
 fn add_routes(edit router: http.Router<Text>) {
   accounts.add_routes(edit router)
   ingredients.add_routes(edit router)
   blends.add_routes(edit router)
+  versions.add_routes(edit router)
   router.health("/healthz", () => true)
 }
 
@@ -36,9 +38,9 @@ fn main() {
   // Check the settings first, since a migration can't be undone.
   http_config.validate(host)
 
-  // Transactions behave as if they ran one at a time, across all copies of the server. So what a
-  // handler has checked is still true when it commits.
-  var opened = db.open_from_settings(db.all_serializable())
+  // Nothing in the vault is changed once it's saved, so what a handler has read is still true when
+  // it commits. The exception is a blend's last version number, which is read under a lock.
+  var opened = db.open_from_settings(db.all_read_committed())
   opened.migrate<database.Migrations>()
 
   // Up to four cores serve requests. They share what's created above, and the database's

@@ -2,6 +2,8 @@
 // can hold one without being able to show it.
 part weighing
 
+import json { Json }
+
 // With four places, one unit is a millionth of the whole.
 pub type Percent = Decimal(4) where 0 < it <= 100
 
@@ -12,7 +14,7 @@ pub const max_lines = 500
 pub data Line { ingredient_id: Int, region: Text, percent: Percent }
 
 // A promise that at least this share of the blend comes from one region.
-pub data OriginClaim { region: Text, min_percent: Percent }
+pub data OriginClaim is Json { region: Text, min_percent: Percent }
 
 pub type Recipe { lines: List<Line>, origin_claim: OriginClaim? }
   claim @lines.size <= max_lines
