@@ -1,5 +1,6 @@
 // The tables. `stet test` checks every statement in the program against them.
 import server/db
+import server/db_rules
 import server/idempotency_sql
 
 pub type Migrations {}
@@ -56,5 +57,27 @@ pub Migrations is db.Schema {
         create index line_by_ingredient on line (ingredient_id)
         """,
     ),
+
+    // These hold for any writer, even one that isn't this program. A line can't be added to a
+    // version later either, since its total would pass 100.
+    db_rules.always(
+      "version_totals_100",
+      "version",
+      "(select sum(percent) from line where line.version_id = version.id) = 100",
+    ),
+    db_rules.always(
+      "version_meets_claim",
+      "version",
+      """
+        claim_region is null or claim_percent <= (
+          select sum(line.percent) from line join ingredient on ingredient.id = line.ingredient_id
+          where line.version_id = version.id and ingredient.region = version.claim_region)
+        """,
+    ),
+    db_rules.on_update("version_is_final", "version", "false"),
+    db_rules.on_delete("version_is_kept", "version", "false"),
+    db_rules.on_update("line_is_final", "line", "false"),
+    db_rules.on_delete("line_is_kept", "line", "false"),
+    db_rules.on_update("origin_is_final", "ingredient", "new.region = old.region"),
   ]
 }

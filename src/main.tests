@@ -1,6 +1,7 @@
 // These tests run the real server beside an empty database, on a simulated network and clock.
 import json
 import keys { FakeKeys }
+import sql
 import tasks
 import server/db { Schema }
 import server/scenarios { Reply, TestClient, anonymous, as_user }
@@ -202,5 +203,42 @@ test "versions that are added at once each get their own number" {
     for i, number in numbers {
       expect blenders[0].get("/blends/1/versions/{number}").int_at("lines.0.ingredient_id") == i + 1
     }
+  })
+}
+
+// Sends a statement straight to the database, and returns why it was refused.
+fn refusal_of(statement: sql.Statement) -> Text {
+  with db.Pool = db.new_pool(), db.Db = test_db.of_scene() {
+    db.transaction(tx => tx.execute(statement)) catch e { return e.operator_message() }
+  }
+
+  "nothing refused it"
+}
+
+test "the database itself refuses a flawed version, or a change to one" {
+  with_server(() => {
+    _ = set_up_breakfast()
+    expect add_ingredient(hire("ben", :blender), "Sencha", "Uji", "D-4").status() == 201
+    expect refusal_of("update version set claim_percent = 1").contains("version_is_final")
+    expect refusal_of("update line set percent = percent").contains("line_is_final")
+    expect refusal_of("delete from line").contains("version_totals_100")
+    expect refusal_of("""
+      with gone as (delete from line where ingredient_id = 2 returning percent)
+      insert into line select 1, 4, percent from gone
+      """)
+      .contains("line_is_kept")
+    expect refusal_of("with gone as (delete from line) delete from version").contains("_is_kept")
+    expect refusal_of("update ingredient set region = 'uji' where id = 2")
+      .contains("origin_is_final")
+    expect refusal_of("insert into line values (1, 4, 0.0001)").contains("version_totals_100")
+    expect refusal_of("insert into version (blend_id, number, created_by) values (1, 2, 2)")
+      .contains("version_totals_100")
+    expect refusal_of("""
+      with added as (
+        insert into version (blend_id, number, created_by, claim_region, claim_percent)
+        values (1, 2, 2, 'assam', 1) returning id)
+      insert into line select id, 2, 100 from added
+      """)
+      .contains("version_meets_claim")
   })
 }
