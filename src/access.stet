@@ -6,10 +6,12 @@ import json { Json }
 import keys
 import sql { Row }
 import server/auth
+import server/db { Tx }
 import server/http { SignedIn, Staff }
 import server/row_ids { Id }
 import server/tables
 import server/verbs
+import ./recipe { Line, OriginClaim, Percent, Recipe, Weight }
 
 // ## Callers
 
@@ -47,6 +49,16 @@ pub Blender is verbs.Caller<Text> {
   fn admit(take by: SignedIn<Text>, _given: (), edit _tx: verbs.NoDatabase) -> Blender {
     if by.role != Int(Role.blender) { fail error.forbidden() }
     Blender { account_id: by.id.to_int() else panic("sign_in gives each caller a number") }
+  }
+}
+
+pub check FloorStaff { owner: auth.Owner }
+
+pub FloorStaff is verbs.Caller<Text> {
+  checks = ["floor"]
+  fn admit(take by: SignedIn<Text>, _given: (), edit _tx: verbs.NoDatabase) -> FloorStaff {
+    if by.role != Int(Role.floor) { fail error.forbidden() }
+    FloorStaff { owner: by.owner() }
   }
 }
 
@@ -92,7 +104,75 @@ Versions is tables.Shared { name = "version" }
 
 pub fn versions(_: Blender) -> sql.Writable<Versions, sql.Everyone> { Versions.rows() }
 
+// How a version's row holds its origin claim. Both are null or neither is.
+pub data ClaimColumns is Row { claim_region: Text?, claim_percent: Percent? }
+
+pub fn ClaimColumns.origin_claim(self) -> OriginClaim? {
+  OriginClaim { region: try @claim_region, min_percent: try @claim_percent }
+}
+
 pub type Lines {}
 Lines is tables.Shared { name = "line" }
 
 pub fn lines(_: Blender) -> sql.Writable<Lines, sql.Everyone> { Lines.rows() }
+
+// ## The floor
+// Floor staff are given no table of the vault. These functions are their only ways into it, and
+// none of them reads an ingredient's name.
+
+pub type Batches {}
+
+Batches is tables.OfMember {
+  name = "batch"
+  member_column = "started_by"
+}
+
+pub type Weights {}
+
+Weights is tables.OfParent {
+  Parent = Batches
+  name = "weight"
+  parent_column = "batch_id"
+}
+
+pub fn own_batches(staff: FloorStaff) -> sql.Writable<Batches> { Batches.writable(staff.owner) }
+
+fn own_weights(staff: FloorStaff) -> tables.Under<Weights> {
+  Weights.under(Batches.as_parents(staff.owner))
+}
+
+pub data NumberedRecipe { number: Int, recipe: Recipe }
+
+data VersionRow is Row { id: Int, number: Int, claim_columns: ClaimColumns }
+
+// The caller can weigh the recipe, but can't look inside it.
+pub fn newest_recipe(_: FloorStaff, edit tx: Tx, blend_id: Int) -> NumberedRecipe? {
+  version = try tx.one<VersionRow>(
+    "select * from {Versions.rows()} where blend_id = {blend_id} order by number desc limit 1"
+  )
+  stored = tx.all<Line>("""
+    select ingredient_id, region, percent
+    from {Lines.rows()} join {Ingredients.rows()} on ingredient.id = ingredient_id
+    where version_id = {version.id} order by ingredient_id
+    """)
+  accepted = Recipe(stored, version.claim_columns.origin_claim()) catch _ {
+    panic("a stored version was checked before it was saved")
+  }
+
+  NumberedRecipe { number: version.number, recipe: accepted }
+}
+
+pub fn save_weights(staff: FloorStaff, edit tx: Tx, batch_id: Int, weights: [Weight]) {
+  _ = tx.insert_all(own_weights(staff).writable().under_parent(batch_id), weights)
+}
+
+pub data Step is Json, Row { bin: Text, grams: Int }
+
+// These are in order of bin, so their order says nothing of the recipe.
+pub fn steps(staff: FloorStaff, edit tx: Tx, batch_id: Int) -> List<Step> {
+  tx.all<Step>("""
+    select bin, grams
+    from {own_weights(staff).readable()} join {Ingredients.rows()} on ingredient.id = ingredient_id
+    where batch_id = {batch_id} order by bin collate "C"
+    """)
+}

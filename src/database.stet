@@ -79,5 +79,27 @@ pub Migrations is db.Schema {
     db_rules.on_update("line_is_final", "line", "false"),
     db_rules.on_delete("line_is_kept", "line", "false"),
     db_rules.on_update("origin_is_final", "ingredient", "new.region = old.region"),
+
+    db.step(
+      "create_batch",
+      """
+        create table batch (
+          id bigserial primary key,
+          blend_id bigint not null,
+          version_number bigint not null,
+          grams bigint not null check (grams >= 1),
+          started_by bigint not null references account,
+          started_at timestamptz not null default now(),
+          foreign key (blend_id, version_number) references version (blend_id, number));
+        create index batch_by_starter on batch (started_by, id);
+        create index batch_by_version on batch (blend_id, version_number);
+        create table weight (
+          batch_id bigint not null references batch,
+          ingredient_id bigint not null references ingredient,
+          grams bigint not null check (grams >= 1),
+          primary key (batch_id, ingredient_id));
+        create index weight_by_ingredient on weight (ingredient_id, batch_id)
+        """,
+    ),
   ]
 }

@@ -10,6 +10,7 @@ import server/db { Db, Tx }
 import server/http
 import ./access { Role }
 import ./accounts
+import ./batches
 import ./blends
 import ./database
 import ./ingredients
@@ -20,6 +21,7 @@ fn add_routes(edit router: http.Router<Text>) {
   ingredients.add_routes(edit router)
   blends.add_routes(edit router)
   versions.add_routes(edit router)
+  batches.add_routes(edit router)
   router.health("/healthz", () => true)
 }
 

@@ -242,3 +242,70 @@ test "the database itself refuses a flawed version, or a change to one" {
       .contains("version_meets_claim")
   })
 }
+
+// ## Batches
+
+fn start_batch(client: TestClient, blend_id: Int, grams: Int) -> Reply {
+  client.post("/batches", json.object().int("blend_id", blend_id).int("grams", grams).finish())
+}
+
+test "a batch's steps are bins and whole grams, which honor the claim" {
+  with_server(() => {
+    (_, flo) = (set_up_breakfast(), hire("flo", :floor))
+    batch = start_batch(flo, 1, 100)
+    expect batch.status() == 201
+    expect batch.body.replace(batch.text_at("started_at"), "NOW")
+      == `{"id":1,"blend_id":1,"version_number":1,"grams":100,"started_at":"NOW","steps":[`
+        + `{"bin":"A-1","grams":49},{"bin":"B-2","grams":26},{"bin":"C-3","grams":25}]}`
+    expect flo.get("/batches/1").body == batch.body
+  })
+}
+
+test "a new batch uses the newest version, and an old one keeps its steps" {
+  with_server(() => {
+    (bea, flo) = (set_up_breakfast(), hire("flo", :floor))
+    first = start_batch(flo, 1, 100)
+    expect add_version(bea, 1, [(2, "100")]).status() == 201
+    second = start_batch(flo, 1, 100)
+    expect second.int_at("version_number") == 2
+    expect second.json_at("steps") == `[{"bin":"A-1","grams":100}]`
+    expect flo.get("/batches/1").body == first.body
+    expect flo.get("/batches").int_at("items.0.id") == 2
+  })
+}
+
+test "a refused batch isn't recorded" {
+  with_server(() => {
+    (bea, flo) = (set_up_breakfast(), hire("flo", :floor))
+    expect start_batch(flo, 1, 2).body
+      == `{"error":"that batch is too small to weigh in whole grams","code":"too_small"}`
+    for grams in [0, -1, 1_000_000_001] { expect start_batch(flo, 1, grams).status() == 400 }
+    expect flo.post("/batches", `{"blend_id":1,"grams":100.5}`).status() == 400
+    expect start_batch(flo, 9, 100).status() == 404
+    expect start_batch(flo, add_blend(bea, "Unwritten"), 100).status() == 404
+    expect start_batch(bea, 1, 100).status() == 403
+    expect test_db.rows("select id from batch").is_empty()
+  })
+}
+
+test "floor staff who start batches at once each see only their own" {
+  with_server(() => {
+    (_, staff) = (set_up_breakfast(), [hire("flo", :floor), hire("fay", :floor)])
+    ids = tasks.map_index(2, i => start_batch(staff[i], 1, 1000 + i).int_at("id"))
+    for i, client in staff {
+      expect client.get("/batches/{ids[i]}").int_at("grams") == 1000 + i
+      expect client.get("/batches/{ids[1 - i]}").status() == 404
+      expect client.get("/batches").int_at("items.size") == 1
+    }
+  })
+}
+
+// This runs many times, and loses a different reply inside `simulate` each time.
+test "a retry doesn't start a second batch, even if a reply is lost" {
+  with_server(() => {
+    (_, flo) = (set_up_breakfast(), hire("flo", :floor).with_header("idempotency-key", "k"))
+    _ = simulate(only: [:lost_reply], () => start_batch(flo, 1, 100))
+    expect start_batch(flo, 1, 100).int_at("steps.size") == 3
+    expect flo.get("/batches").int_at("items.size") == 1
+  })
+}

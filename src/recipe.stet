@@ -3,6 +3,7 @@
 part weighing
 
 import json { Json }
+import sql { Row }
 
 // With four places, one unit is a millionth of the whole.
 pub type Percent = Decimal(4) where 0 < it <= 100
@@ -11,7 +12,7 @@ const whole = 1_000_000  // 100%, in a Percent's units
 
 pub const max_lines = 500
 
-pub data Line { ingredient_id: Int, region: Text, percent: Percent }
+pub data Line is Row { ingredient_id: Int, region: Text, percent: Percent }
 
 // A promise that at least this share of the blend comes from one region.
 pub data OriginClaim is Json { region: Text, min_percent: Percent }

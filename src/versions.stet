@@ -8,7 +8,7 @@ import server/http { Created }
 import server/owned
 import server/row
 import server/verbs { Verbs }
-import ./access { Blender }
+import ./access { Blender, ClaimColumns }
 import ./blends { Blend }
 import ./names { Name }
 import ./recipe { Flaw, Line, OriginClaim, Percent, Recipe }
@@ -96,17 +96,7 @@ fn list_versions(
   tx.page<Version>(access.versions(blender).where("blend_id = {blend_id}"), "number", paging.page())
 }
 
-data StoredVersion is Row {
-  id: Int,
-  version: Version,
-  claim_region: Text?,
-  claim_percent: Percent?,
-}
-
-fn StoredVersion.origin_claim(self) -> OriginClaim? {
-  OriginClaim { region: try @claim_region, min_percent: try @claim_percent }
-}
-
+data StoredVersion is Row { id: Int, version: Version, claim_columns: ClaimColumns }
 data ShownLine is Json, Row { ingredient_id: Int, name: Text, region: Text, percent: Percent }
 
 data ShownVersion is Json {
@@ -126,5 +116,9 @@ fn show_version(blender: Blender, edit tx: Tx, blend_id: Int, number: Int) -> Sh
     from {access.lines(blender)} join {access.ingredients(blender)} on ingredient.id = ingredient_id
     where version_id = {stored.id} order by ingredient_id
     """)
-  ShownVersion { version: format.Flat(stored.version), origin_claim: stored.origin_claim(), lines }
+  ShownVersion {
+    version: format.Flat(stored.version),
+    origin_claim: stored.claim_columns.origin_claim(),
+    lines,
+  }
 }

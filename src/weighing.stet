@@ -3,7 +3,7 @@ part of recipe
 
 pub type BatchGrams = Int where 1 <= it <= 1_000_000_000
 
-pub data Weight { ingredient_id: Int, grams: Int }
+pub data Weight is Row { ingredient_id: Int, grams: Int }
 
 // Some ingredient would round to nothing. This doesn't say which, since floor staff are told.
 pub data TooSmall {}
