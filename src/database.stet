@@ -101,5 +101,26 @@ pub Migrations is db.Schema {
         create index weight_by_ingredient on weight (ingredient_id, batch_id)
         """,
     ),
+    db_rules.always(
+      "batch_adds_up",
+      "batch",
+      "grams = (select sum(weight.grams) from weight where weight.batch_id = batch.id)",
+    ),
+    db_rules.always(
+      "batch_meets_claim",
+      "batch",
+      """
+        exists (
+          select 1 from version
+          where version.blend_id = batch.blend_id and version.number = batch.version_number
+            and (version.claim_region is null or version.claim_percent * batch.grams <= 100 * (
+              select sum(weight.grams) from weight join ingredient on ingredient.id = weight.ingredient_id
+              where weight.batch_id = batch.id and ingredient.region = version.claim_region)))
+        """,
+    ),
+    db_rules.on_update("batch_is_final", "batch", "false"),
+    db_rules.on_delete("batch_is_kept", "batch", "false"),
+    db_rules.on_update("weight_is_final", "weight", "false"),
+    db_rules.on_delete("weight_is_kept", "weight", "false"),
   ]
 }

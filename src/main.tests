@@ -309,3 +309,34 @@ test "a retry doesn't start a second batch, even if a reply is lost" {
     expect flo.get("/batches").int_at("items.size") == 1
   })
 }
+
+// Records a 100 g batch of blend 1 behind the server's back.
+fn forged_batch(ingredient_ids: [Int], grams: [Int]) -> Text {
+  refusal_of("""
+    with added as (
+      insert into batch (blend_id, version_number, grams, started_by) values (1, 1, 100, 2)
+      returning id)
+    insert into weight
+    select id, unnest({ingredient_ids}::bigint[]), unnest({grams}::bigint[]) from added
+    """)
+}
+
+test "the database itself refuses a wrong batch, or a change to one" {
+  with_server(() => {
+    (bea, flo) = (set_up_breakfast(), hire("flo", :floor))
+    expect start_batch(flo, 1, 100).status() == 201
+    expect add_ingredient(bea, "Sencha", "Uji", "D-4").status() == 201
+    expect forged_batch([1, 2, 3], [26, 49, 26]).contains("batch_adds_up")
+    expect forged_batch([1, 2, 3], [25, 50, 25]).contains("batch_meets_claim")
+    expect forged_batch([2], [100]).contains("batch_meets_claim")
+    expect forged_batch([1, 2, 3], [25, 49, 26]) == "nothing refused it"
+    expect refusal_of("update batch set started_by = 1").contains("batch_is_final")
+    expect refusal_of("update weight set grams = grams").contains("weight_is_final")
+    expect refusal_of("with gone as (delete from weight) delete from batch").contains("_is_kept")
+    expect refusal_of("""
+      with gone as (delete from weight where ingredient_id = 2 returning *)
+      insert into weight select batch_id, 4, grams from gone
+      """)
+      .contains("weight_is_kept")
+  })
+}
