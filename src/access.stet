@@ -116,6 +116,12 @@ Lines is tables.Shared { name = "line" }
 
 pub fn lines(_: Blender) -> sql.Writable<Lines, sql.Everyone> { Lines.rows() }
 
+pub fn all_batches(_: Blender) -> sql.Rows<Batches> { Batches.whole().shared().read_only() }
+
+pub fn all_weights(_: Blender) -> sql.Rows<Weights> {
+  Weights.whole(Batches.whole()).shared().read_only()
+}
+
 // ## The floor
 // Floor staff are given no table of the vault. These functions are their only ways into it, and
 // none of them reads an ingredient's name.

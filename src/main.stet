@@ -14,6 +14,7 @@ import ./batches
 import ./blends
 import ./database
 import ./ingredients
+import ./usage
 import ./versions
 
 fn add_routes(edit router: http.Router<Text>) {
@@ -22,6 +23,7 @@ fn add_routes(edit router: http.Router<Text>) {
   blends.add_routes(edit router)
   versions.add_routes(edit router)
   batches.add_routes(edit router)
+  usage.add_routes(edit router)
   router.health("/healthz", () => true)
 }
 

@@ -340,3 +340,38 @@ test "the database itself refuses a wrong batch, or a change to one" {
       .contains("weight_is_kept")
   })
 }
+
+// ## Where an ingredient went
+
+test "an ingredient is traced across blends, versions and staff" {
+  with_server(() => {
+    (bea, flo, fay) = (set_up_breakfast(), hire("flo", :floor), hire("fay", :floor))
+    expect bea.get("/ingredients/2/batches").body == `{"batch_count":0,"total_grams":0,"items":[]}`
+
+    _ = start_batch(flo, 1, 100)
+    _ = add_version(bea, 1, [(1, "100")])
+    _ = start_batch(flo, 1, 700)  // This one has none of it.
+    _ = add_version(bea, 1, [(1, "90"), (2, "10")])
+    _ = start_batch(fay, 1, 2000)
+    _ = add_version(bea, add_blend(bea, "Afternoon"), [(2, "100")])
+    _ = start_batch(fay, 2, 30)
+
+    found = bea.get("/ingredients/2/batches")
+    expect found.int_at("batch_count") == 3 and found.int_at("total_grams") == 279
+    fields = ["batch_id", "blend_id", "version_number", "batch_grams", "grams", "started_by"]
+    rows = List.filled_by(
+      found.int_at("items.size"),
+      i => fields.map(field => found.int_at("items.{i}.{field}")),
+    )
+    expect "{rows}" == "[[1, 1, 1, 100, 49, 3], [3, 1, 3, 2000, 200, 4], [4, 2, 1, 30, 30, 4]]"
+    expect found.text_at("items.2.blend_name") == "Afternoon"
+
+    next = bea.get("/ingredients/2/batches?limit=2").text_at("next")
+    last = bea.get("/ingredients/2/batches?after={next}")
+    expect last.int_at("total_grams") == 279
+      and last.json_at("items") == "[{found.json_at("items.2")}]"
+
+    expect bea.get("/ingredients/9/batches").status() == 404
+    expect flo.get("/ingredients/2/batches").status() == 403
+  })
+}
