@@ -14,3 +14,14 @@
 5. A batch as weighed honors its version's origin claim.
 6. Asking where an ingredient went finds every batch that used it, once, with the grams that the floor was told to weigh.
 7. Floor staff see only the batches that they started.
+
+## Other rules
+- No role includes another. An admin can't read a recipe, though they can issue a blender's token, and a blender can't start a batch. All blenders share all blends.
+- To shut someone out, issue their account a new token and throw it away.
+- A percentage is above 0 and has at most four decimal places. One with more is refused, and never rounded.
+- A version has at most 500 ingredients and one origin claim. A batch is 1 g to 1,000 tonnes. A request's body is at most 64 KiB.
+- Names and regions have 1 to 200 characters. Names needn't be unique.
+- An ingredient has one region. Regions match whatever their case or outer spaces, and are shown in lower case. None contains another, so Assam doesn't count toward a claim about India.
+- A bin holds one ingredient. Its code has up to 20 capitals, digits and hyphens, with a digit and never three letters in a row, so that it can't spell a name.
+- Steps are in the order of their bin codes, as text. A tie for a leftover gram goes to the ingredient that was added first.
+- A batch counts as having used its ingredients once it's started, and can't be canceled.
