@@ -119,6 +119,7 @@ fn share_leftovers(edit portions: List<Portion>, size: BatchGrams, promised: Mic
       or every portion in portions { portion.is_claimed or portion.shortfall() >= 0 }
     decreases size - grams_total(portions)
 
+    // The batch is short, so some portion is. The same goes for its claimed part.
     proof shortfalls_add_up(portions)
     claimed = portions.sum(portion => if portion.is_claimed { portion.grams } else { 0 })
     at = furthest_short(portions, only_claimed: claimed * whole < promised)
