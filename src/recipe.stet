@@ -39,7 +39,7 @@ spec fn satisfies(lines: [Line], origin_claim: OriginClaim?) -> Bool {
 
 pub fn Recipe.new(lines: [Line], origin_claim: OriginClaim?) -> Recipe {
   claim succeeds
-    == (lines.size <= max_lines
+    == (lines.size <= 500
       and has_no_repeats(lines)
       and totals_100(lines)
       and satisfies(lines, origin_claim))
