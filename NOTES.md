@@ -2,12 +2,13 @@
 
 ## Open questions
 - **Grams give percentages away.** Whoever weighs a batch can divide a step by the batch size, and so learn each bin's share. The spec asks for both numbers, so this service can only keep back what's in each bin, and never states a percentage. Is that enough?
+- **A bin's code can give its contents away.** Blenders choose the codes, and floor staff have to see them. Their form stops a name from being typed in by mistake, but a blender can still spell one, as in `AS-SA-M1`. Is it enough to trust blenders with that, or should the service assign the codes?
 - **May a batch leave an ingredient out?** In a very small batch, a share can round to 0 g. That batch is refused, since it wouldn't be the blend.
 - **May floor staff see a blend's name, or choose an old version?** They may do neither. A name such as "Jasmine Green" names an ingredient, so they start a batch by the blend's number, and get its newest version.
 - **Do ingredients move between bins?** The spec doesn't say so, and no route edits or removes an ingredient. A bin is therefore taken for good.
 
 ## What must always hold
-1. Floor staff never see an ingredient's name or a percentage, even in an error.
+1. Floor staff never see an ingredient's name or a percentage, even in an error. The only text of a blender's that they see is a bin's code.
 2. A version is accepted only if it totals exactly 100% and its ingredients' origins satisfy its claim.
 3. An accepted version never changes.
 4. A batch's weights add up to its size, and each is less than a gram from its exact share.
@@ -22,6 +23,6 @@
 - A version has at most 500 ingredients and one origin claim. A batch is 1 g to 1,000 tonnes. A request's body is at most 64 KiB.
 - Names and regions have 1 to 200 characters. Names needn't be unique.
 - An ingredient has one region. Regions match whatever their case or outer spaces, and are shown in lower case. None contains another, so Assam doesn't count toward a claim about India.
-- A bin holds one ingredient. Its code has up to 20 capitals, digits and hyphens, with a digit and never three letters in a row, so that it can't spell a name.
+- A bin holds one ingredient. Its code has up to 20 capitals, digits and hyphens, with a digit and never three letters in a row. That refuses `ASSAM-1`, but not `AS-SA-M1`.
 - Steps are in the order of their bin codes, as text. A tie for a leftover gram goes to the ingredient that was added first.
 - A batch counts as having used its ingredients once it's started, and can't be canceled.

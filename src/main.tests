@@ -66,7 +66,7 @@ test "only a blender adds an ingredient, and a bin holds just one" {
   })
 }
 
-test "an ingredient needs a name, a region and a bin code that spells nothing" {
+test "an ingredient needs a name, a region and a bin code that isn't a word" {
   with_server(() => {
     bea = hire("bea", :blender)
     expect add_ingredient(bea, " ", "Anhui", "A-1").status() == 400

@@ -10,7 +10,8 @@ fn is_name(text: Str) -> Bool {
 // A region is stored and compared in this form, so that "Assam" and "assam " are one place.
 pub fn region_key(region: Str) -> Text { unicode.name_key(region) }
 
-// This is the only text of a blender's that floor staff see, so it has no room for a word.
+// This is the only text of a blender's that floor staff see. Its form keeps out a name that's typed
+// in by mistake, but not one that's broken up on purpose.
 pub type BinCode = Text
   where is_bin_code(it),
     "must have 1 to 20 capitals, digits and hyphens, with a digit and never three letters in a row"
@@ -25,7 +26,7 @@ fn is_bin_code(text: Str) -> Bool {
 
 const not_letters = ascii_set("0123456789-")
 
-expect ["A-12", "7", "WH2-AB-14"].all(code => is_bin_code(code))
+expect ["A-12", "7", "WH2-AB-14", "AS-SA-M1"].all(code => is_bin_code(code))
 
 expect not ["", "-", "A", "a-12", "A 12", "ASSAM-1", "1-TEA", "É1", "1".repeat(21)].any(
   code => is_bin_code(code)
