@@ -5,12 +5,12 @@
 - **A bin's code can give its contents away.** Blenders choose the codes, and floor staff have to see them. Their form stops a name from being typed in by mistake, but a blender can still spell one, as in `AS-SA-M1`. Is it enough to trust blenders with that, or should the service assign the codes?
 - **May a batch leave an ingredient out?** In a very small batch, a share can round to 0 g. That batch is refused, since it wouldn't be the blend.
 - **May floor staff see a blend's name, or choose an old version?** They may do neither. A name such as "Jasmine Green" names an ingredient, so they start a batch by the blend's number, and get its newest version.
-- **Do ingredients move between bins?** The spec doesn't say so, and no route edits or removes an ingredient. A bin is therefore taken for good.
+- **Do ingredients move between bins?** The spec doesn't say so, and an old batch's steps name its bins. So an ingredient can't be edited or removed, even in the database, and a bin is taken for good.
 
 ## What must always hold
 1. Floor staff never see an ingredient's name or a percentage, even in an error. The only text of a blender's that they see is a bin's code.
 2. A version is accepted only if it totals exactly 100% and its ingredients' origins satisfy its claim.
-3. An accepted version never changes.
+3. An accepted version never changes, and nor do a batch's steps.
 4. A batch's weights add up to its size, and each is less than a gram from its exact share.
 5. A batch as weighed honors its version's origin claim.
 6. Asking where an ingredient went finds every batch that used it, once, with the grams that the floor was told to weigh.

@@ -122,5 +122,14 @@ pub Migrations is db.Schema {
     db_rules.on_delete("batch_is_kept", "batch", "false"),
     db_rules.on_update("weight_is_final", "weight", "false"),
     db_rules.on_delete("weight_is_kept", "weight", "false"),
+
+    // A version is shown with its ingredients' names, and a batch with their bins. So with
+    // origin_is_final, these fix the whole row.
+    db_rules.on_update(
+      "ingredient_is_final",
+      "ingredient",
+      "new.id = old.id and new.name = old.name and new.bin = old.bin",
+    ),
+    db_rules.on_delete("ingredient_is_kept", "ingredient", "false"),
   ]
 }

@@ -343,6 +343,28 @@ test "the database itself refuses a wrong batch, or a change to one" {
   })
 }
 
+test "the database itself keeps an ingredient as it was, so an old batch keeps its steps" {
+  with_server(() => {
+    (bea, flo) = (set_up_breakfast(), hire("flo", :floor))
+    (version, batch) = (bea.get("/blends/1/versions/1"), start_batch(flo, 1, 100))
+    expect add_ingredient(bea, "Sencha", "Uji", "D-4").status() == 201
+    expect refusal_of("update ingredient set bin = 'Z-9' where id = 2")
+      .contains("ingredient_is_final")
+    expect refusal_of("update ingredient set name = 'Sencha' where id = 2")
+      .contains("ingredient_is_final")
+    expect refusal_of("update ingredient set id = 9 where id = 4").contains("ingredient_is_final")
+
+    // A foreign key doesn't mind if one statement puts another row in its place.
+    expect refusal_of("""
+      with gone as (delete from ingredient where id = 2 returning *)
+      insert into ingredient select id, name, 'uji', 'Z-9' from gone
+      """)
+      .contains("ingredient_is_kept")
+    expect flo.get("/batches/1").body == batch.body
+    expect bea.get("/blends/1/versions/1").body == version.body
+  })
+}
+
 // ## Where an ingredient went
 
 test "an ingredient is traced across blends, versions and staff" {
