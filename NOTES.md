@@ -11,7 +11,7 @@
 1. Floor staff never see an ingredient's name or a percentage, even in an error. The only text of a blender's that they see is a bin's code.
 2. A version is accepted only if it totals exactly 100% and its ingredients' origins satisfy its claim.
 3. An accepted version never changes, and nor do a batch's steps.
-4. A batch's weights add up to its size, and each is less than a gram from its exact share.
+4. A batch has a weight for each of its version's ingredients, and no others. They add up to its size, and each is less than a gram from its exact share.
 5. A batch as weighed honors its version's origin claim.
 6. Asking where an ingredient went finds every batch that used it, once, with the grams that the floor was told to weigh.
 7. Floor staff see only the batches that they started.

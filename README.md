@@ -53,6 +53,6 @@ Each weight starts as its exact share, rounded down. Leftover grams go to the la
 - A batch's weights add up to its size and honor the claim. Every ingredient gets at least a gram, and is less than a gram from its exact share.
 - Weighing always ends without a panic, and never refuses a batch in which each exact share is a gram or more.
 
-**Checked by the database at every commit:** a version totals 100% and meets its claim, and a batch adds up and meets that claim. No version, batch or ingredient can be updated or deleted.
+**Checked by the database at every commit:** a version totals 100% and meets its claim, and a batch adds up, meets that claim and has just that version's ingredients, each less than a gram from its exact share. No version, batch or ingredient can be updated or deleted.
 
 **Only tested:** that the routes load, save and show the right rows, and match regions by name; which ingredients get the leftover grams; sign-in and roles; that floor staff see no name, percentage or other person's batch, even in an error; tracing an ingredient; and retries and simultaneous writes.

@@ -131,5 +131,33 @@ pub Migrations is db.Schema {
       "new.id = old.id and new.name = old.name and new.bin = old.bin",
     ),
     db_rules.on_delete("ingredient_is_kept", "ingredient", "false"),
+
+    // Each line of a batch's version has a weight that's less than a gram from its exact share.
+    // Checking a new batch is enough, since the rules above let nothing that this reads change.
+    // `always` would check the whole batch again for each of its weights.
+    db_rules.on_insert(
+      "batch_weighs_each_line",
+      "batch",
+      """
+        not exists (
+          select 1 from version join line on line.version_id = version.id
+          where version.blend_id = new.blend_id and version.number = new.version_number
+            and not exists (
+              select 1 from weight
+              where weight.batch_id = new.id and weight.ingredient_id = line.ingredient_id
+                and abs(100 * weight.grams - line.percent * new.grams) < 100))
+        """,
+    ),
+
+    // Given that, a weight of any other ingredient would be one too many.
+    db_rules.on_insert(
+      "batch_weighs_nothing_else",
+      "batch",
+      """
+        (select count(*) from weight where weight.batch_id = new.id) <= (
+          select count(*) from version join line on line.version_id = version.id
+          where version.blend_id = new.blend_id and version.number = new.version_number)
+        """,
+    ),
   ]
 }

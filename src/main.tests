@@ -313,11 +313,11 @@ test "a retry doesn't start a second batch, even if a reply is lost" {
 }
 
 // Records a 100 g batch of blend 1 behind the server's back.
-fn forged_batch(ingredient_ids: [Int], grams: [Int]) -> Text {
+fn forged_batch(ingredient_ids: [Int], grams: [Int], version_number: Int = 1) -> Text {
   refusal_of("""
     with added as (
-      insert into batch (blend_id, version_number, grams, started_by) values (1, 1, 100, 2)
-      returning id)
+      insert into batch (blend_id, version_number, grams, started_by)
+      values (1, {version_number}, 100, 2) returning id)
     insert into weight
     select id, unnest({ingredient_ids}::bigint[]), unnest({grams}::bigint[]) from added
     """)
@@ -332,6 +332,7 @@ test "the database itself refuses a wrong batch, or a change to one" {
     expect forged_batch([1, 2, 3], [25, 50, 25]).contains("batch_meets_claim")
     expect forged_batch([2], [100]).contains("batch_meets_claim")
     expect forged_batch([1, 2, 3], [25, 49, 26]) == "nothing refused it"
+    expect refusal_of("insert into weight values (1, 4, 1)").contains("batch_adds_up")
     expect refusal_of("update batch set started_by = 1").contains("batch_is_final")
     expect refusal_of("update weight set grams = grams").contains("weight_is_final")
     expect refusal_of("with gone as (delete from weight) delete from batch").contains("_is_kept")
@@ -340,6 +341,31 @@ test "the database itself refuses a wrong batch, or a change to one" {
       insert into weight select batch_id, 4, grams from gone
       """)
       .contains("weight_is_kept")
+  })
+}
+
+// Each of these adds up, and honors its version's claim.
+test "the database itself refuses a batch that isn't its version, to within a gram" {
+  with_server(() => {
+    bea = set_up_breakfast()
+    expect add_ingredient(bea, "Dikom Gold", "Assam", "D-4").status() == 201
+    expect add_version(bea, 1, [(1, "25"), (2, "50"), (3, "25")]).int_at("number") == 2
+    expect add_version(bea, 1, [(1, "25.0001"), (2, "74.9999")]).int_at("number") == 3
+    expect add_version(bea, 1, [(1, "99.9"), (2, "0.1")]).int_at("number") == 4
+    for refusal in [
+      forged_batch([1, 2, 4], [25, 49, 26]),  // Another tea from Assam stands in for one.
+      forged_batch([1, 2, 3], [24, 49, 27]),
+      forged_batch([1, 2, 3], [25, 49, 26], version_number: 2),  // Two are exactly a gram out.
+      forged_batch([1, 2], [24, 76], version_number: 3),
+      forged_batch([1], [100], version_number: 4),  // Even 0.1 g can't be left out.
+    ] {
+      expect refusal.contains("batch_weighs_each_line")
+    }
+
+    expect forged_batch([1, 2, 4], [25, 74, 1], version_number: 3)
+      .contains("batch_weighs_nothing_else")
+    expect forged_batch([1, 2], [26, 74], version_number: 3) == "nothing refused it"
+    expect forged_batch([1, 2, 3], [25, 50, 25], version_number: 2) == "nothing refused it"
   })
 }
 
