@@ -251,6 +251,10 @@ fn start_batch(client: TestClient, blend_id: Int, grams: Int) -> Reply {
   client.post("/batches", json.object().int("blend_id", blend_id).int("grams", grams).finish())
 }
 
+fn grams_in(batch: Reply) -> List<Int> {
+  List.filled_by(batch.int_at("steps.size"), at => batch.int_at("steps.{at}.grams"))
+}
+
 test "a batch's steps are bins and whole grams, which honor the claim" {
   with_server(() => {
     (_, flo) = (set_up_breakfast(), hire("flo", :floor))
@@ -260,6 +264,22 @@ test "a batch's steps are bins and whole grams, which honor the claim" {
       == `{"id":1,"blend_id":1,"version_number":1,"grams":100,"started_at":"NOW","steps":[`
         + `{"bin":"A-1","grams":49},{"bin":"B-2","grams":26},{"bin":"C-3","grams":25}]}`
     expect flo.get("/batches/1").body == batch.body
+  })
+}
+
+// The steps are in order of bin, which makes them ingredients 2, 3 and 1.
+test "a tie goes to the ingredient that was added first, however the lines were sent" {
+  with_server(() => {
+    (bea, flo) = (set_up_breakfast(), hire("flo", :floor))
+    shares: [(Int, Str); 3] = [(1, "25"), (2, "50"), (3, "25")]
+    for order in [[0, 1, 2], [0, 2, 1], [1, 0, 2], [1, 2, 0], [2, 0, 1], [2, 1, 0]] {
+      expect add_version(bea, 1, order.map(at => shares[at])).status() == 201
+      expect grams_in(start_batch(flo, 1, 102)) == [51, 25, 26]
+
+      // Ingredient 2 is furthest short, but the claim needs the gram for 1 or 3.
+      expect add_version(bea, 1, order.map(at => shares[at]), ("Assam", "50")).status() == 201
+      expect grams_in(start_batch(flo, 1, 101)) == [50, 25, 26]
+    }
   })
 }
 

@@ -38,10 +38,13 @@ fn grams_of(shares: [(Str, Percent)], origin_claim: OriginClaim?, size: BatchGra
   Recipe(lines_of(shares), origin_claim).weigh(size).map(weight => weight.grams)
 }
 
-test "leftover grams go to the largest remainders, and a tie to the earlier line" {
+test "leftover grams go to the largest remainders, and a tie to the earlier ingredient" {
   expect grams_of([("assam", 33.01), ("uva", 66.99)], none, 100) == [33, 67]
   expect grams_of([("assam", 14.6), ("uva", 24.7), ("uji", 60.7)], none, 100) == [14, 25, 61]
   expect grams_of([("uva", 50), ("assam", 50)], none, 101) == [51, 50]
+
+  last_first = Recipe(lines_of([("uva", 50), ("assam", 50)]).reversed(), none)
+  expect last_first.weigh(101).map(weight => weight.grams) == [50, 51]
 }
 
 test "the claimed region is rounded up only as far as its claim needs" {

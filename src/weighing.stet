@@ -130,37 +130,26 @@ fn share_leftovers(edit portions: List<Portion>, size: BatchGrams, promised: Mic
   proof shortfalls_add_up(portions)
 }
 
-// Of two that are equally short, this picks the earlier.
+// Of two that are equally short, the ingredient that was added first has the smaller id.
+fn Portion.is_ahead_of(self, other: Portion) -> Bool {
+  @shortfall() > other.shortfall()
+    or (@shortfall() == other.shortfall() and @ingredient_id < other.ingredient_id)
+}
+
+fn Portion.may_round_up(self, only_claimed: Bool) -> Bool {
+  @shortfall() > 0 and (@is_claimed or not only_claimed)
+}
+
 fn furthest_short(portions: [Portion], only_claimed: Bool) -> Int? {
-  claim if result is some(at) {
-    0 <= at < portions.size
-      and portions[at].shortfall() > 0
-      and (portions[at].is_claimed or not only_claimed)
-  }
+  claim is_first_in_turn(result, portions, only_claimed)
 
-  claim if result is none {
-    every portion in portions {
-      if portion.is_claimed or not only_claimed { portion.shortfall() <= 0 }
-    }
-  }
-
-  var best: Int? = none, most = 0
+  var best: Int? = none
   for at, portion in portions {
-    invariant if best is some(found) {
-      0 <= found < at
-        and most > 0
-        and portions[found].shortfall() == most
-        and (portions[found].is_claimed or not only_claimed)
-    } else {
-      most == 0 and every earlier in portions[..at] {
-        if earlier.is_claimed or not only_claimed { earlier.shortfall() <= 0 }
-      }
-    }
+    invariant is_first_in_turn(best, portions[..at], only_claimed)
 
-    if (portion.is_claimed or not only_claimed) and portion.shortfall() > most {
-      best = at
-      most = portion.shortfall()
-    }
+    if not portion.may_round_up(only_claimed) { continue }
+    if best is some(found) and not portion.is_ahead_of(portions[found]) { continue }
+    best = at
   }
 
   best
@@ -177,6 +166,15 @@ spec fn exact_claimed(portions: [Portion]) -> Int {
 
 spec fn grams_claimed(portions: [Portion]) -> Int {
   portions.sum(portion => if portion.is_claimed { portion.grams } else { 0 })
+}
+
+spec fn is_first_in_turn(chosen: Int?, portions: [Portion], only_claimed: Bool) -> Bool {
+  at = chosen else return every portion in portions { not portion.may_round_up(only_claimed) }
+  0 <= at < portions.size
+    and portions[at].may_round_up(only_claimed)
+    and every portion in portions {
+      if portion.may_round_up(only_claimed) { not portion.is_ahead_of(portions[at]) }
+    }
 }
 
 // Only the grams differ, and each is within a gram of exact.
