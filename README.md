@@ -45,14 +45,15 @@ api "$BEA" /ingredients/1/batches                    # 51 g in all, in one batch
 
 A list has `items`, and a `next` to pass as `?after=` if there are more. To retry a write safely, send an `idempotency-key` header. Malformed input gets 400. A refused version or batch gets 422, with the `code` `wrong_total`, `claim_not_met`, `repeated_ingredient`, `unknown_ingredient`, `too_many_lines` or `too_small`. NOTES.md has the limits.
 
-Each weight starts as its exact share, rounded down. Leftover grams go to the largest remainders, but to the claimed region's first if it needs them. So a batch never has to be refused for its claim, only for being too small to hold every ingredient.
+Each weight starts as its exact share, rounded down. Leftover grams go to the largest remainders, but to the claimed region's first if it needs them. So rounding never breaks a claim, and a batch is only refused if that leaves an ingredient with 0 g.
 
 ## How sure it is
 **Proved,** for the functions that check and weigh a recipe (src/recipe.stet and src/weighing.stet):
 - A recipe is accepted exactly when it totals 100%, meets its origin claim, repeats no ingredient and has at most 500.
 - A batch's weights add up to its size and honor the claim. Every ingredient gets at least a gram, and is less than a gram from its exact share.
-- Weighing always ends without a panic, and never refuses a batch in which each exact share is a gram or more.
+- Leftover grams go exactly as described above, and a tie to the ingredient with the smaller id. A batch is refused exactly when that leaves an ingredient with 0 g, so never if each exact share is a gram or more.
+- Weighing always ends without a panic.
 
 **Checked by the database at every commit:** a version totals 100% and meets its claim, and a batch adds up, meets that claim and has just that version's ingredients, each less than a gram from its exact share. No version, batch or ingredient can be updated or deleted.
 
-**Only tested:** that the routes load, save and show the right rows, and match regions by name; which ingredients get the leftover grams; sign-in and roles; that floor staff see no name, percentage or other person's batch, even in an error; tracing an ingredient; and retries and simultaneous writes.
+**Only tested:** that the routes load, save and show the right rows, and match regions by name; sign-in and roles; that floor staff see no name, percentage or other person's batch, even in an error; tracing an ingredient; and retries and simultaneous writes.

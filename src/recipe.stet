@@ -1,6 +1,6 @@
 // What makes a recipe acceptable. A Recipe's fields are private, so code that serves floor staff
 // can hold one without being able to show it.
-part weighing
+part weighing, leftovers
 
 import json { Json }
 import sql { Row }

@@ -60,6 +60,15 @@ test "a batch that would leave an ingredient out is refused" {
   expect grams_of([("assam", 99.9), ("uva", 0.1)], assam(99.9), 900) fails TooSmall {}
 }
 
+test "a share of under a gram is weighed if its turn for a leftover gram comes" {
+  expect grams_of([("assam", 99.49), ("uva", 0.51)], none, 100) == [99, 1]
+  expect grams_of([("assam", 99.5), ("uva", 0.5)], none, 100) fails TooSmall {}
+  expect grams_of([("uva", 0.5), ("assam", 99.5)], none, 100) == [1, 99]
+  expect grams_of([("uva", 99.9999), ("assam", 0.0001)], assam(0.0001), 100) == [99, 1]
+  expect grams_of([("uva", 0.7), ("uji", 0.7), ("assam", 98.6)], none, 100) == [1, 1, 98]
+  expect grams_of([("uva", 0.6), ("uji", 0.7), ("assam", 98.7)], none, 100) fails TooSmall {}
+}
+
 test "the smallest and the largest batch" {
   expect grams_of([("assam", 100)], assam(100), 1) == [1]
   expect grams_of([("assam", 99.9999), ("uva", 0.0001)], none, 1_000_000_000) == [999_999_000, 1000]

@@ -27,6 +27,15 @@ pub fn Recipe.weigh(self, size: BatchGrams) -> List<Weight> {
     grams_from(promise.region, @lines, result) * 1_000_000 >= size * promise.min_percent.units
   }
 
+  // The rule in leftovers.stet settles every weight, and a batch is refused just when one is 0 g.
+  claim if succeeds {
+    every i in 0..@lines.size {
+      result[i].grams == grams_due(@lines[i], @lines, @origin_claim, size)
+    }
+  }
+
+  claim fails == any i in 0..@lines.size { grams_due(@lines[i], @lines, @origin_claim, size) == 0 }
+
   // A batch is never refused if each exact share is a gram or more.
   claim if @lines.all(line => size * line.percent.units >= 1_000_000) { succeeds }
   claim never panics
@@ -34,6 +43,12 @@ pub fn Recipe.weigh(self, size: BatchGrams) -> List<Weight> {
 
   var portions = @rounded_down(size)
   share_leftovers(edit portions, size, @promised(size))
+  prove every i in 0..@lines.size {
+    portions[i].grams == grams_due(@lines[i], @lines, @origin_claim, size)
+  } by {
+    gets_its_due(i, portions, @lines, @origin_claim, size, @promised(size))
+  }
+
   if portions.any(portion => portion.grams == 0) { fail TooSmall {} }
 
   weights =
@@ -108,11 +123,12 @@ fn share_leftovers(edit portions: List<Portion>, size: BatchGrams, promised: Mic
   proved require portions.size <= max_lines
   proved require every portion in portions { 0 <= portion.shortfall() < whole }
   proved require exact_total(portions) == size * whole and exact_claimed(portions) >= promised
-  claim is_rounding_of(old portions, portions)
+  claim is_rounding_of(old portions, portions) and is_in_turn(portions, promised)
   claim grams_total(portions) == size and grams_claimed(portions) * whole >= promised
 
   while portions.sum(portion => portion.grams) < size {
     invariant is_rounding_of(old portions, portions)
+    invariant is_in_turn(portions, promised)
     invariant exact_total(portions) == size * whole and exact_claimed(portions) >= promised
     invariant grams_total(portions) <= size
     invariant grams_claimed(portions) * whole >= promised
