@@ -92,6 +92,7 @@ spec fn count_rounded_up(portions: [Portion], is_claimed: Bool) -> Int {
   portions.count(portion => portion.is_claimed == is_claimed and is_rounded_up(portion))
 }
 
+// Each portion that was rounded up has one of the leftover grams.
 proof fn leftovers_add_up(
   portions: [Portion],
   lines: [Line],
@@ -115,6 +116,7 @@ proof fn leftovers_add_up(
   }
 }
 
+// If one test passes wherever another does, its count is at least as large.
 proof fn counts_compare(
   portions: [Portion],
   lines: [Line],
@@ -159,14 +161,8 @@ proof fn gets_its_due(
   spec needed = grams_needed(lines, origin_claim, size)
   leftovers_add_up(portions, lines, origin_claim, size)
   prove count_rounded_up(portions, true) >= needed
-  prove count_rounded_up(portions, true) + count_rounded_up(portions, false)
-    == grams_left(lines, size)
-  prove every i in 0..lines.size {
-    portions[i].grams == whole_grams(lines[i], size) + Int(is_rounded_up(portions[i]))
-      and portions[i].shortfall()
-        == remainder(lines[i], size) - if is_rounded_up(portions[i]) { whole } else { 0 }
-  }
 
+  // So a line only goes out of turn if it's the region's, and the region has just what it needs.
   prove every i in 0..lines.size {
     every j in 0..lines.size {
       if is_rounded_up(portions[j])
@@ -179,6 +175,8 @@ proof fn gets_its_due(
     }
   }
 
+  // In the region and outside it, those that were rounded up are then the first in line. So this
+  // line is one of them just if there are more of them than there are lines before it.
   counts_compare(
     portions,
     lines,

@@ -161,8 +161,6 @@ fn furthest_short(portions: [Portion], only_claimed: Bool) -> Int? {
 
   var best: Int? = none
   for at, portion in portions {
-    invariant is_first_in_turn(best, portions[..at], only_claimed)
-
     if not portion.may_round_up(only_claimed) { continue }
     if best is some(found) and not portion.is_ahead_of(portions[found]) { continue }
     best = at
