@@ -54,6 +54,11 @@ Each weight starts as its exact share, rounded down. Leftover grams go to the la
 - Leftover grams go exactly as described above, and a tie to the ingredient with the smaller id. A batch is refused exactly when that leaves an ingredient with 0 g, so never if each exact share is a gram or more.
 - Weighing always ends without a panic.
 
+**Proved,** about what floor staff learn (src/secrecy.stet, and the claims in src/batches.stet, src/access.stet and src/main.stet):
+- Starting a batch takes nothing from a recipe but its version's number and each ingredient's grams. Two recipes that weigh alike are saved and answered from the same values, whatever their percentages, regions and claims. If a batch is too small for both, they get the same refusal.
+- No other route calls the function that loads a recipe for floor staff.
+- Only a caller whose role is `blender` is admitted as a blender.
+
 **Checked by the database at every commit:** a version totals 100% and meets its claim, and a batch adds up, meets that claim and has just that version's ingredients, each less than a gram from its exact share. No version, batch or ingredient can be updated or deleted.
 
 **Only tested:** that the routes load, save and show the right rows, and match regions by name; sign-in and roles; that floor staff see no name, percentage or other person's batch, even in an error; tracing an ingredient; and retries and simultaneous writes.

@@ -47,6 +47,8 @@ pub check Blender { pub account_id: Int }
 pub Blender is verbs.Caller<Text> {
   checks = ["blender"]
   fn admit(take by: SignedIn<Text>, _given: (), edit _tx: verbs.NoDatabase) -> Blender {
+    claim succeeds == (by.role == Int(Role.blender))
+
     if by.role != Int(Role.blender) { fail error.forbidden() }
     Blender { account_id: by.id.to_int() else panic("sign_in gives each caller a number") }
   }
@@ -57,6 +59,8 @@ pub check FloorStaff { owner: auth.Owner }
 pub FloorStaff is verbs.Caller<Text> {
   checks = ["floor"]
   fn admit(take by: SignedIn<Text>, _given: (), edit _tx: verbs.NoDatabase) -> FloorStaff {
+    claim if succeeds { by.role == Int(Role.floor) }
+
     if by.role != Int(Role.floor) { fail error.forbidden() }
     FloorStaff { owner: by.owner() }
   }
@@ -153,6 +157,12 @@ data VersionRow is Row { id: Int, number: Int, claim_columns: ClaimColumns }
 
 // The caller can weigh the recipe, but can't look inside it.
 pub fn newest_recipe(_: FloorStaff, edit tx: Tx, blend_id: Int) -> NumberedRecipe? {
+  // It words no refusal of its own, which could tell of the rows that it has read.
+  claim if fails error.Error(refusal) {
+    (any Tx.one<VersionRow> failed error.Error(why) { identical(refusal, why) })
+      or (any Tx.all<Line> failed error.Error(why) { identical(refusal, why) })
+  }
+
   version = try tx.one<VersionRow>(
     "select * from {Versions.rows()} where blend_id = {blend_id} order by number desc limit 1"
   )

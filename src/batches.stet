@@ -1,16 +1,18 @@
 // The routes for floor staff. No reply here has a blender's text in it, apart from bin codes.
+part secrecy
+
 import error
 import format
 import json { Json }
 import sql { Row }
-import server/db { Page, Tx }
+import server/db { Db, Page, Tx }
 import server/http { Created }
 import server/owned
 import server/row
 import server/row_ids
 import server/verbs { Verbs }
-import ./access { FloorStaff, Step }
-import ./recipe { BatchGrams, TooSmall }
+import ./access { FloorStaff, NumberedRecipe, Step }
+import ./recipe { BatchGrams, Recipe, TooSmall, Weight }
 
 pub fn add_routes(edit router: http.Router<Text>) {
   router.change("POST /batches", start_batch)
@@ -34,18 +36,54 @@ data Worksheet is Json { batch: format.Flat<Batch>, steps: List<Step> }
 Worksheet is row_ids.Searchable { skip steps }
 
 fn start_batch(staff: FloorStaff, edit tx: Tx, new: NewBatch) -> Created<Worksheet> {
-  newest = access.newest_recipe(staff, edit tx, new.blend_id)
-    else fail error.not_found("that blend has no recipe")
-  weights = newest.recipe.weigh(new.grams) catch TooSmall(_) {
+  // The recipe goes to plan_batch, and secrecy.stet proves that only its grams come out.
+  claim before access.newest_recipe(_, _, blend_id) { blend_id == new.blend_id }
+  claim before plan_batch(newest, size) {
+    size == new.grams and last access.newest_recipe returned found and identical(newest, found)
+  }
+
+  // Nothing is saved but that plan.
+  claim before record_batch(_, _, asked, plan) {
+    asked == new and last plan_batch returned planned and identical(plan, planned)
+  }
+
+  claim record_batch.calls.size <= 1
+  claim never uses Db except [access.newest_recipe, record_batch]
+
+  // The reply or the refusal comes from one of those steps, with nothing added.
+  claim if succeeds {
+    last record_batch returned sheet and identical(result.value, sheet)
+  }
+
+  claim if fails error.Error(refusal) {
+    (any access.newest_recipe failed error.Error(why) { identical(refusal, why) })
+      or (any plan_batch failed error.Error(why) { identical(refusal, why) })
+      or (any record_batch failed error.Error(why) { identical(refusal, why) })
+  }
+
+  plan = plan_batch(access.newest_recipe(staff, edit tx, new.blend_id), new.grams)
+  Created(record_batch(staff, edit tx, new, plan))
+}
+
+// All that a batch takes from its recipe.
+data Plan { version_number: Int, weights: List<Weight> }
+
+fn plan_batch(newest: NumberedRecipe?, size: BatchGrams) -> Plan {
+  version = newest else fail error.not_found("that blend has no recipe")
+  weights = version.recipe.weigh(size) catch TooSmall(_) {
     fail error.new(422, "that batch is too small to weigh in whole grams", code: "too_small")
   }
 
+  Plan { version_number: version.number, weights }
+}
+
+fn record_batch(staff: FloorStaff, edit tx: Tx, new: NewBatch, plan: Plan) -> Worksheet {
   batch = row.required(tx.execute_one<Batch>("""
     insert into {access.own_batches(staff)} (blend_id, version_number, grams)
-    values ({new.blend_id}, {newest.number}, {new.grams}) returning *
+    values ({new.blend_id}, {plan.version_number}, {new.grams}) returning *
     """))
-  access.save_weights(staff, edit tx, batch.id, weights)
-  Created(worksheet(staff, edit tx, batch))
+  access.save_weights(staff, edit tx, batch.id, plan.weights)
+  worksheet(staff, edit tx, batch)
 }
 
 fn list_batches(staff: FloorStaff, paging: owned.Wanted<100>) -> Page<Batch> {

@@ -17,6 +17,11 @@ import ./ingredients
 import ./usage
 import ./versions
 
+// Starting a batch is the only time that a recipe is read for floor staff, and it's read once.
+claim before access.newest_recipe(_, _, _) inside batches.start_batch {
+  not access.newest_recipe called
+}
+
 fn add_routes(edit router: http.Router<Text>) {
   accounts.add_routes(edit router)
   ingredients.add_routes(edit router)
