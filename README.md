@@ -48,11 +48,12 @@ A list has `items`, and a `next` to pass as `?after=` if there are more. To retr
 Each weight starts as its exact share, rounded down. Leftover grams go to the largest remainders, but to the claimed region's first if it needs them. So rounding never breaks a claim, and a batch is only refused if that leaves an ingredient with 0 g.
 
 ## How sure it is
-**Proved,** for the functions that check and weigh a recipe (src/recipe.stet and src/weighing.stet):
+**Proved,** for the functions that check and weigh a recipe (src/recipe.stet, src/weighing.stet, src/leftovers.stet and src/batches.stet):
 - A recipe is accepted exactly when it totals 100%, meets its origin claim, repeats no ingredient and has at most 500.
 - A batch's weights add up to its size and honor the claim. Every ingredient gets at least a gram, and is less than a gram from its exact share.
 - Leftover grams go exactly as described above, and a tie to the ingredient with the smaller id. A batch is refused exactly when that leaves an ingredient with 0 g, so never if each exact share is a gram or more.
 - Weighing always ends without a panic.
+- Starting a batch weighs the recipe that it loaded, at the size that was asked for. It only succeeds once it has given exactly those weights to the database.
 
 **Proved,** about what floor staff learn (src/secrecy.stet, and the claims in src/batches.stet, src/access.stet and src/main.stet):
 - Starting a batch takes nothing from a recipe but its version's number and each ingredient's grams. Two recipes that weigh alike are saved and answered from the same values, whatever their percentages, regions and claims. If a batch is too small for both, they get the same refusal.

@@ -179,6 +179,9 @@ pub fn newest_recipe(_: FloorStaff, edit tx: Tx, blend_id: Int) -> NumberedRecip
 }
 
 pub fn save_weights(staff: FloorStaff, edit tx: Tx, batch_id: Int, weights: [Weight]) {
+  claim before Tx.insert_all<Weights, sql.OneOwner, Weight>(_, _, items, _) { items == weights }
+  claim if succeeds { Tx.insert_all<Weights, sql.OneOwner, Weight> returned _ }
+
   _ = tx.insert_all(own_weights(staff).writable().under_parent(batch_id), weights)
 }
 

@@ -69,6 +69,11 @@ fn start_batch(staff: FloorStaff, edit tx: Tx, new: NewBatch) -> Created<Workshe
 data Plan { version_number: Int, weights: List<Weight> }
 
 fn plan_batch(newest: NumberedRecipe?, size: BatchGrams) -> Plan {
+  claim succeeds == (newest is some(version) and version.recipe.weigh(size) returns _)
+  claim if succeeds and newest is some(version) {
+    result.version_number == version.number and result.weights == version.recipe.weigh(size)
+  }
+
   version = newest else fail error.not_found("that blend has no recipe")
   weights = version.recipe.weigh(size) catch TooSmall(_) {
     fail error.new(422, "that batch is too small to weigh in whole grams", code: "too_small")
@@ -78,6 +83,9 @@ fn plan_batch(newest: NumberedRecipe?, size: BatchGrams) -> Plan {
 }
 
 fn record_batch(staff: FloorStaff, edit tx: Tx, new: NewBatch, plan: Plan) -> Worksheet {
+  claim before access.save_weights(_, _, _, weights) { weights == plan.weights }
+  claim if succeeds { access.save_weights returned _ }
+
   batch = row.required(tx.execute_one<Batch>("""
     insert into {access.own_batches(staff)} (blend_id, version_number, grams)
     values ({new.blend_id}, {plan.version_number}, {new.grams}) returning *

@@ -22,6 +22,9 @@ claim before access.newest_recipe(_, _, _) inside batches.start_batch {
   not access.newest_recipe called
 }
 
+// No other route may save weights, since only this one is proved to save what weighing gave it.
+claim never uses access.save_weights except [batches.start_batch]
+
 fn add_routes(edit router: http.Router<Text>) {
   accounts.add_routes(edit router)
   ingredients.add_routes(edit router)
