@@ -60,6 +60,6 @@ Each weight starts as its exact share, rounded down. Leftover grams go to the la
 - No other route calls the function that loads a recipe for floor staff.
 - Only a caller whose role is `blender` is admitted as a blender.
 
-**Checked by the database at every commit:** a version totals 100% and meets its claim, and a batch adds up, meets that claim and has just that version's ingredients, each less than a gram from its exact share. No version, batch or ingredient can be updated or deleted.
+**Checked by the database at every commit:** a version totals 100% and meets its claim, and a batch adds up, meets that claim and has just that version's ingredients, each less than a gram from its exact share. No version, batch or ingredient can be updated or deleted, and a bin's code has the form that NOTES.md gives. The server tests that form again each time that it reads a step.
 
 **Only tested:** that the routes load, save and show the right rows, and match regions by name; sign-in and roles; that floor staff see no name, percentage or other person's batch, even in an error; tracing an ingredient; and retries and simultaneous writes.

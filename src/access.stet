@@ -11,6 +11,7 @@ import server/http { SignedIn, Staff }
 import server/row_ids { Id }
 import server/tables
 import server/verbs
+import ./names { BinCode }
 import ./recipe { Line, OriginClaim, Percent, Recipe, Weight }
 
 // ## Callers
@@ -185,7 +186,8 @@ pub fn save_weights(staff: FloorStaff, edit tx: Tx, batch_id: Int, weights: [Wei
   _ = tx.insert_all(own_weights(staff).writable().under_parent(batch_id), weights)
 }
 
-pub data Step is Json, Row { bin: Text, grams: Int }
+// A bin is tested as it's read, so a statement that put a name there would fail.
+pub data Step is Json, Row { bin: BinCode, grams: Int }
 
 // These are in order of bin, so their order says nothing of the recipe.
 pub fn steps(staff: FloorStaff, edit tx: Tx, batch_id: Int) -> List<Step> {

@@ -159,5 +159,14 @@ pub Migrations is db.Schema {
           where version.blend_id = new.blend_id and version.number = new.version_number)
         """,
     ),
+
+    // This is names.BinCode, for any other writer.
+    db.step(
+      "bin_is_a_code",
+      """
+        alter table ingredient add constraint bin_is_a_code
+          check (length(bin) <= 20 and bin ~ '^[A-Z0-9-]*[0-9][A-Z0-9-]*$' and bin !~ '[A-Z][A-Z][A-Z]')
+        """,
+    ),
   ]
 }

@@ -76,6 +76,22 @@ test "an ingredient needs a name, a region and a bin code that isn't a word" {
   })
 }
 
+test "the route and the database agree on what a bin code is" {
+  with_server(() => {
+    bea = hire("bea", :blender)
+    for bin in ["7", "WH2-AB-14", "AS-SA-M1", "1".repeat(20)] {
+      expect add_ingredient(bea, "Keemun", "Anhui", bin).status() == 201
+    }
+
+    for bin in ["", "AB", "a-1", "TEA-1", "1-TEA", "50%", "49.6", "É1", "1\n", "1".repeat(21)] {
+      expect add_ingredient(bea, "Keemun", "Anhui", bin).status() == 400
+      expect refusal_of(
+        "insert into ingredient (name, region, bin) values ('Keemun', 'anhui', {bin})"
+      ).contains("bin_is_a_code")
+    }
+  })
+}
+
 // The ingredients get the ids 1, 2 and 3. Their bins are in another order.
 fn stock_shelves(blender: TestClient) {
   expect add_ingredient(blender, "Halmari Gold", "Assam", "C-3").status() == 201
