@@ -351,6 +351,26 @@ test "a retry doesn't start a second batch, even if a reply is lost" {
   })
 }
 
+// This runs many times, with the three requests' steps in another order each time.
+test "a batch that starts as a version is added is all of one version" {
+  with_server(() => {
+    clients = [set_up_breakfast(), hire("flo", :floor), hire("fay", :floor)]
+    replies = simulate(only: [], () => tasks.map_index(3, i => {
+      if i == 0 {
+        add_version(clients[0], 1, [(2, "60"), (3, "40")])
+      } else {
+        start_batch(clients[i], 1, 100)
+      }
+    }))
+
+    expect replies.all(reply => reply.status() == 201)
+    for batch in replies[1..] {
+      weighed = (batch.int_at("version_number"), grams_in(batch))
+      expect weighed == (1, [49, 26, 25]) or weighed == (2, [60, 40])
+    }
+  })
+}
+
 // Records a 100 g batch of blend 1 behind the server's back.
 fn forged_batch(ingredient_ids: [Int], grams: [Int], version_number: Int = 1) -> Text {
   refusal_of("""
@@ -483,6 +503,19 @@ test "floor staff get the same refusal from the vault, whatever they ask for" {
     ] {
       expect reply.status() == 403 and reply.body == refusal
     }
+  })
+}
+
+// A write's reply is stored, so that it can be sent again.
+test "someone else's idempotency key doesn't fetch their reply" {
+  with_server(() => {
+    bea = set_up_breakfast().with_header("idempotency-key", "k")
+    flo = hire("flo", :floor).with_header("idempotency-key", "k")
+    fay = hire("fay", :floor).with_header("idempotency-key", "k")
+    expect add_ingredient(bea, "Sencha", "Uji", "D-4").status() == 201
+    expect add_ingredient(flo, "Sencha", "Uji", "D-4").status() == 403
+    expect start_batch(flo, 1, 100).int_at("id") == 1
+    expect start_batch(fay, 1, 100).int_at("id") == 2
   })
 }
 
