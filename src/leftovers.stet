@@ -160,7 +160,6 @@ proof fn gets_its_due(
   spec line = lines[at]
   spec needed = grams_needed(lines, origin_claim, size)
   leftovers_add_up(portions, lines, origin_claim, size)
-  prove count_rounded_up(portions, true) >= needed
 
   // So a line only goes out of turn if it's the region's, and the region has just what it needs.
   prove every i in 0..lines.size {
