@@ -48,18 +48,29 @@ A list has `items`, and a `next` to pass as `?after=` if there are more. To retr
 Each weight starts as its exact share, rounded down. Leftover grams go to the largest remainders, but to the claimed region's first if it needs them. So rounding never breaks a claim, and a batch is only refused if that leaves an ingredient with 0 g.
 
 ## How sure it is
-**Proved,** for the functions that check and weigh a recipe (src/recipe.stet, src/weighing.stet, src/leftovers.stet and src/batches.stet):
-- A recipe is accepted exactly when it totals 100%, meets its origin claim, repeats no ingredient and has at most 500.
+**Proved,** about recipes and weights (src/recipe.stet, src/weighing.stet, src/leftovers.stet and src/batches.stet):
+- The check of a recipe passes exactly when it totals 100%, meets its origin claim, repeats no ingredient and has at most 500.
 - A batch's weights add up to its size and honor the claim. Every ingredient gets at least a gram, and is less than a gram from its exact share.
-- Leftover grams go exactly as described above, and a tie to the ingredient with the smaller id. A batch is refused exactly when that leaves an ingredient with 0 g, so never if each exact share is a gram or more.
+- Leftover grams go exactly as described above, and a tie to the ingredient with the smaller id. Weighing refuses a batch exactly when that leaves an ingredient with 0 g, so never if each exact share is a gram or more.
 - Weighing always ends without a panic.
 - Starting a batch weighs the recipe that it loaded, at the size that was asked for. It only succeeds once it has given exactly those weights to the database.
 
-**Proved,** about what floor staff learn (src/secrecy.stet, and the claims in src/batches.stet, src/access.stet and src/main.stet):
-- Starting a batch takes nothing from a recipe but its version's number and each ingredient's grams. Two recipes that weigh alike are saved and answered from the same values, whatever their percentages, regions and claims. If a batch is too small for both, they get the same refusal.
-- No other route calls the function that loads a recipe for floor staff.
-- Only a caller whose role is `blender` is admitted as a blender.
+**Proved,** about what floor staff learn (src/secrecy.stet, src/batches.stet, src/access.stet and src/main.stet):
+- Starting a batch takes nothing from the recipe that it loaded but the version's number, and each ingredient's id and grams. So the code that saves it and makes its reply gets the same values for any two recipes that weigh alike, whatever their percentages, regions and claims.
+- A batch that's too small gets the same refusal whatever the recipe. The function that loads a recipe for floor staff words no refusal of its own, and no other route calls it.
+- Only a caller whose role is `blender` is admitted as a blender, and only one whose role is `floor` as floor staff.
 
-**Checked by the database at every commit:** a version totals 100% and meets its claim, and a batch adds up, meets that claim and has just that version's ingredients, each less than a gram from its exact share. No version, batch or ingredient can be updated or deleted, and a bin's code has the form that NOTES.md gives. The server tests that form again each time that it reads a step.
+**Where the proofs stop.** They can't see what a SQL statement reads or writes, or who a token belongs to. So they don't show that the right recipe is loaded, or that the statements behind a floor reply read no name or percentage. They say nothing of how long a reply takes. Nor do they stop the grams or a bin's code from giving something away (see NOTES.md).
 
-**Only tested:** that the routes load, save and show the right rows, and match regions by name; sign-in and roles; that floor staff see no name, percentage or other person's batch, even in an error; tracing an ingredient; and retries and simultaneous writes.
+**Checked by the database at every commit,** whoever writes:
+- A version totals 100% and meets its claim.
+- A batch adds up and meets that claim. A new one has just its version's ingredients, each less than a gram from its exact share.
+- No version, batch or ingredient can be updated or deleted.
+- A bin's code has the form that NOTES.md gives. The server tests that again each time that it reads a step.
+
+**Only tested:**
+- That the statements behind floor staff's replies show them no name, percentage or other person's batch. On generated recipes and sizes, each reply's body is compared whole with a plain model's. For one pair of recipes that weigh alike, every route's replies are compared with each other.
+- That a trace finds each batch of an ingredient once, with the grams that the floor was told, against the same model.
+- That the routes check, load, save and show the right rows, and match regions by name.
+- Sign-in, and which role each route asks for.
+- Retries, and simultaneous writes.
