@@ -2,7 +2,7 @@
 
 ## Open questions
 - **Grams give percentages away.** Whoever weighs a batch can divide a step by the batch size, and so learn each bin's share. The spec asks for both numbers, so this service can only keep back what's in each bin, and never states a percentage. Is that enough?
-- **A bin's code can give its contents away.** Blenders choose the codes, and floor staff have to see them. Their form stops a name from being typed in by mistake, but a blender can still spell one, as in `AS-SA-M1`. Is it enough to trust blenders with that, or should the service assign the codes?
+- **A bin's code can give its contents away.** Blenders choose the codes, and floor staff have to see them. Their form keeps out a word of three letters or more, but a blender can still spell a name in pieces, as in `AS-SA-M1` or `PU-ER-1`. Is it enough to trust blenders with that, or should the service assign the codes?
 - **May a batch leave an ingredient out?** In a very small batch, a share can round to 0 g. That batch is refused, since it wouldn't be the blend. Such a share gets no priority for a leftover gram, so 99.9% and 0.1% of 100 g is refused, and not weighed as 99 g and 1 g.
 - **May floor staff see a blend's name, or choose an old version?** They may do neither. A name such as "Jasmine Green" names an ingredient, so they start a batch by the blend's number, and get its newest version.
 - **Do ingredients move between bins?** The spec doesn't say so, and an old batch's steps name its bins. So an ingredient can't be edited or removed, even in the database, and a bin is taken for good.

@@ -10,8 +10,8 @@ fn is_name(text: Str) -> Bool {
 // A region is stored and compared in this form, so that "Assam" and "assam " are one place.
 pub fn region_key(region: Str) -> Text { unicode.name_key(region) }
 
-// This is the only text of a blender's that floor staff see. Its form keeps out a name that's typed
-// in by mistake, but not one that's broken up on purpose.
+// This is the only text of a blender's that floor staff see. Its form keeps out a word of three
+// letters or more, but not a name that's spelled in pieces.
 pub type BinCode = Text
   where is_bin_code(it),
     "must have 1 to 20 capitals, digits and hyphens, with a digit and never three letters in a row"
