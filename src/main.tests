@@ -485,6 +485,38 @@ test "an ingredient is traced across blends, versions and staff" {
   })
 }
 
+fn after<R>(delay: Duration, act: fn() -> R) -> R {
+  _ = tasks.sleep(delay)
+  act()
+}
+
+fn ids_in(page: Reply, field: Str) -> List<Int> {
+  List.filled_by(page.int_at("items.size"), at => page.int_at("items.{at}.{field}"))
+}
+
+// This runs many times, and holds up a different one of the server's calls each time.
+test "a trace's pages have every batch that it counts, even one that was slow to save" {
+  with_server(() => {
+    (bea, flo, fay) = (set_up_breakfast(), hire("flo", :floor), hire("fay", :floor))
+    (_, _, first) = simulate(
+      only: [:slow],
+      () => tasks.all(
+        () => start_batch(flo, 1, 100),
+        () => after(100ms, () => [start_batch(fay, 1, 100), start_batch(fay, 1, 100)]),
+        () => after(300ms, () => bea.get("/ingredients/2/batches?limit=1")),
+      ),
+    )
+
+    var page = first, found = ids_in(first, "batch_id")
+    if first.contains(`"next"`) {
+      page = bea.get("/ingredients/2/batches?after={first.text_at("next")}")
+      found += ids_in(page, "batch_id")
+    }
+
+    expect found.size == page.int_at("batch_count")
+  })
+}
+
 // ## Secrecy
 
 test "floor staff get the same refusal from the vault, whatever they ask for" {
