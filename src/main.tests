@@ -490,6 +490,12 @@ fn after<R>(delay: Duration, act: fn() -> R) -> R {
   act()
 }
 
+// Postgres rolls back a transaction that's held up for 3 s, and its caller gets 503.
+fn with_retry(request: fn() -> Reply) -> Reply {
+  reply = request()
+  if reply.status() == 503 { request() } else { reply }
+}
+
 fn ids_in(page: Reply, field: Str) -> List<Int> {
   List.filled_by(page.int_at("items.size"), at => page.int_at("items.{at}.{field}"))
 }
@@ -503,7 +509,7 @@ test "a trace's pages have every batch that it counts, even one that was slow to
       () => tasks.all(
         () => start_batch(flo, 1, 100),
         () => after(100ms, () => [start_batch(fay, 1, 100), start_batch(fay, 1, 100)]),
-        () => after(300ms, () => bea.get("/ingredients/2/batches?limit=1")),
+        () => after(300ms, () => with_retry(() => bea.get("/ingredients/2/batches?limit=1"))),
       ),
     )
 
@@ -514,6 +520,48 @@ test "a trace's pages have every batch that it counts, even one that was slow to
     }
 
     expect found.size == page.int_at("batch_count")
+  })
+}
+
+// ## Lists
+
+table Listing | path: Str                | key: Str {
+  ingredients | "/ingredients"           | "id"
+  blends      | "/blends"                | "id"
+  versions    | "/blends/1/versions"     | "number"
+  trace       | "/ingredients/2/batches" | "batch_id"
+  own_batches | "/batches"               | "id"
+}
+
+fn Listing.add(self, blender: TestClient, worker: TestClient, bin: Str) -> Reply {
+  match self {
+    :ingredients => add_ingredient(blender, "Sencha", "Uji", bin)
+    :blends => blender.post("/blends", `{"name":"Afternoon"}`)
+    :versions => add_version(blender, 1, [(2, "100")])
+    :trace | :own_batches => start_batch(worker, 1, 100)
+  }
+}
+
+// A page's `next` is the last number on it, so a row that turned up behind that would be missed.
+test "a list never gains a row behind one that it has shown" {
+  set_time_limit(5m)
+  listing = each(Listing.all)
+  with_server(() => {
+    (bea, ben) = (set_up_breakfast(), hire("ben", :blender))
+    (flo, fay) = (hire("flo", :floor), hire("fay", :floor))
+    (reader, second_worker) = if listing is :own_batches { (flo, flo) } else { (bea, fay) }
+    (first, second, meanwhile) = simulate(
+      only: [:slow],
+      () => tasks.all(
+        () => with_retry(() => listing.add(bea, flo, "D-4")),
+        () => after(100ms, () => with_retry(() => listing.add(ben, second_worker, "E-5"))),
+        () => after(300ms, () => with_retry(() => reader.get(listing.path))),
+      ),
+    )
+
+    expect first.status() == 201 and second.status() == 201
+    shown = ids_in(meanwhile, listing.key).sorted()
+    expect ids_in(reader.get(listing.path), listing.key).sorted().first_items(shown.size) == shown
   })
 }
 
