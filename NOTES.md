@@ -25,4 +25,5 @@
 - An ingredient has one region. Regions match whatever their case or outer spaces, and are shown in lower case. None contains another, so Assam doesn't count toward a claim about India.
 - A bin holds one ingredient. Its code has up to 20 capitals, digits and hyphens, with a digit and never three letters in a row. That refuses `ASSAM-1`, but not `AS-SA-M1`.
 - Steps are in the order of their bin codes, as text. A tie for a leftover gram goes to the ingredient that was added first.
-- A batch counts as having used its ingredients once it's started, and can't be canceled. One that's started while a blender pages through a trace may be in a later page's totals but on no page, until they ask again.
+- A batch counts as having used its ingredients once it's started, and can't be canceled.
+- Writes are saved one at a time. Paging through a list misses no row, and a trace's pages together have just the batches that its last page counts.

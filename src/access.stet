@@ -43,14 +43,24 @@ pub fn sign_in(request: http.SignInRequest, admin_token: keys.Key) -> auth.SignI
   })
 }
 
+// An `admit` takes this, to ask whether the route writes.
+pub data Sent { request: http.Request }
+
+// Writes take turns, on every copy of the server, from before their handler until their commit. So
+// rows are committed in the order of their numbers, and paging by those misses none.
+fn wait_for_turn(sent: Sent, edit tx: Tx) {
+  if sent.request.may_write() { _ = tx.one<Int>("select 1 from pg_advisory_xact_lock(1)") }
+}
+
 pub check Blender { pub account_id: Int }
 
 pub Blender is verbs.Caller<Text> {
   checks = ["blender"]
-  fn admit(take by: SignedIn<Text>, _given: (), edit _tx: verbs.NoDatabase) -> Blender {
-    claim succeeds == (by.role == Int(Role.blender))
+  fn admit(take by: SignedIn<Text>, sent: Sent, edit tx: Tx) -> Blender {
+    claim succeeds == (by.role == Int(Role.blender) and wait_for_turn returned _)
 
     if by.role != Int(Role.blender) { fail error.forbidden() }
+    wait_for_turn(sent, edit tx)
     Blender { account_id: by.id.to_int() else panic("sign_in gives each caller a number") }
   }
 }
@@ -59,10 +69,11 @@ pub check FloorStaff { owner: auth.Owner }
 
 pub FloorStaff is verbs.Caller<Text> {
   checks = ["floor"]
-  fn admit(take by: SignedIn<Text>, _given: (), edit _tx: verbs.NoDatabase) -> FloorStaff {
+  fn admit(take by: SignedIn<Text>, sent: Sent, edit tx: Tx) -> FloorStaff {
     claim if succeeds { by.role == Int(Role.floor) }
 
     if by.role != Int(Role.floor) { fail error.forbidden() }
+    wait_for_turn(sent, edit tx)
     FloorStaff { owner: by.owner() }
   }
 }

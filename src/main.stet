@@ -50,8 +50,7 @@ fn main() {
   // Check the settings first, since a migration can't be undone.
   http_config.validate(host)
 
-  // Nothing in the vault is changed once it's saved, so what a handler has read is still true when
-  // it commits. The exception is a blend's last version number, which is read under a lock.
+  // Writes take turns (access.wait_for_turn), so what one has read is still true when it commits.
   var opened = db.open_from_settings(db.all_read_committed())
   opened.migrate<database.Migrations>()
 

@@ -492,8 +492,9 @@ fn after<R>(delay: Duration, act: fn() -> R) -> R {
 
 // Postgres rolls back a transaction that's held up for 3 s, and its caller gets 503.
 fn with_retry(request: fn() -> Reply) -> Reply {
-  reply = request()
-  if reply.status() == 503 { request() } else { reply }
+  var reply = request()
+  while reply.status() == 503 { reply = request() }
+  reply
 }
 
 fn ids_in(page: Reply, field: Str) -> List<Int> {
@@ -502,6 +503,7 @@ fn ids_in(page: Reply, field: Str) -> List<Int> {
 
 // This runs many times, and holds up a different one of the server's calls each time.
 test "a trace's pages have every batch that it counts, even one that was slow to save" {
+  set_time_limit(5m)
   with_server(() => {
     (bea, flo, fay) = (set_up_breakfast(), hire("flo", :floor), hire("fay", :floor))
     (_, _, first) = simulate(

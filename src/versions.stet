@@ -27,8 +27,7 @@ data Version is Json, Row { blend_id: Int, number: Int, created_by: Int, created
 data LineRow is Row { version_id: Int, ingredient_id: Int, percent: Percent }
 
 fn add_version(blender: Blender, edit tx: Tx, blend_id: Int, new: NewVersion) -> Created<Version> {
-  // The lock makes a blend's new versions take turns, so that each gets the next number.
-  _ = error.found(tx.find_for_update<Blend>(access.blends(blender), blend_id))
+  _ = error.found(tx.find<Blend>(access.blends(blender), blend_id))
 
   lines = with_regions(blender, edit tx, new.lines)
   origin_claim = new.origin_claim.map(sent => {
@@ -37,6 +36,7 @@ fn add_version(blender: Blender, edit tx: Tx, blend_id: Int, new: NewVersion) ->
 
   _ = Recipe(lines, origin_claim) catch flaw { fail refusal(flaw) }
 
+  // Writes take turns, so no other can take this number.
   versions = access.versions(blender)
   number = row.required(
     tx.one<Int>("select coalesce(max(number), 0) + 1 from {versions} where blend_id = {blend_id}")
