@@ -20,6 +20,11 @@ with Keys, KeyChecks =
 
 fn with_server(scene: fn()) { test_db.run(main, database.Migrations.steps, scene) }
 
+fn after<R>(delay: Duration, act: fn() -> R) -> R {
+  _ = tasks.sleep(delay)
+  act()
+}
+
 // ## Accounts
 
 fn with_token(name: Str, token: Str) -> TestClient {
@@ -45,6 +50,19 @@ test "only an admin hands out tokens, and a new token ends the last one" {
     expect add_ingredient(bea, "Keemun", "Anhui", "A-1").status() == 201
     expect admin().post("/accounts/2/token", "").status() == 201
     expect add_ingredient(bea, "Keemun", "Anhui", "A-2").status() == 401
+  })
+}
+
+test "an admin who is shut out can't finish asking for a blender's token" {
+  with_server(() => {
+    (ada, bea) = (hire("ada", :admin), hire("bea", :blender))
+    (late, shut_out) = tasks.all(
+      () => ada.with_slow_body(1s).post("/accounts/3/token", `{}`),
+      () => after(200ms, () => admin().post("/accounts/2/token", "")),
+    )
+
+    expect shut_out.status() == 201 and late.status() == 401
+    expect bea.get("/blends").status() == 200
   })
 }
 
@@ -483,11 +501,6 @@ test "an ingredient is traced across blends, versions and staff" {
     expect bea.get("/ingredients/9/batches").status() == 404
     expect flo.get("/ingredients/2/batches").status() == 403
   })
-}
-
-fn after<R>(delay: Duration, act: fn() -> R) -> R {
-  _ = tasks.sleep(delay)
-  act()
 }
 
 // Postgres rolls back a transaction that's held up for 3 s, and its caller gets 503.
