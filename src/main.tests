@@ -580,6 +580,48 @@ test "a list never gains a row behind one that it has shown" {
   })
 }
 
+// ## Shutting someone out
+
+table Write  | role: Role | path: Str            | body: Str {
+  account    | :admin     | "/accounts"          | `{"name":"Mole","role":"admin"}`
+  token      | :admin     | "/accounts/2/token"  | `{}`
+  own_token  | :admin     | "/accounts/3/token"  | `{}`
+  ingredient | :blender   | "/ingredients"       | `{"name":"Sencha","region":"Uji","bin":"D-4"}`
+  blend      | :blender   | "/blends"            | `{"name":"Afternoon"}`
+  version    | :blender   | "/blends/1/versions" | `{"lines":[{"ingredient_id":1,"percent":100}]}`
+  batch      | :floor     | "/batches"           | `{"blend_id":1,"grams":100}`
+}
+
+fn stored_rows() -> List<List<Text?>> {
+  test_db.rows("""
+    select account::text from account union all select ingredient::text from ingredient
+    union all select blend::text from blend union all select version::text from version
+    union all select batch::text from batch order by 1
+    """)
+}
+
+// Each write is held up by its own body, and then by each of the server's calls in turn.
+test "once someone is shut out, nothing more of theirs is saved" {
+  set_time_limit(5m)
+  write = each(Write.all)
+  with_server(() => {
+    (_, leaver) = (set_up_breakfast(), hire("lee", write.role).with_slow_body(each(0s, 1s)))
+    (reply, rows_then) = simulate(
+      only: [:slow],
+      () => tasks.all(
+        () => with_retry(() => leaver.post(write.path, write.body)),
+        () => after(200ms, () => {
+          expect with_retry(() => admin().post("/accounts/3/token", "")).status() == 201
+          stored_rows()
+        }),
+      ),
+    )
+
+    expect stored_rows() == rows_then
+    expect reply.status() is 201 | 401
+  })
+}
+
 // ## Secrecy
 
 test "floor staff get the same refusal from the vault, whatever they ask for" {
