@@ -15,6 +15,7 @@
 5. A batch as weighed honors its version's origin claim.
 6. Asking where an ingredient went finds every batch that used it, once, with the grams that the floor was told to weigh.
 7. Floor staff see only the batches that they started.
+8. Once an account has a new token, nothing more is saved for its last one, even by a request that had already begun.
 
 ## Other rules
 - No role includes another. An admin can't read a recipe, though they can issue a blender's token, and a blender can't start a batch. All blenders share all blends.

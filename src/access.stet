@@ -23,24 +23,32 @@ pub Role is Json
 pub Role is Row
 
 // The first migration adds this account, which is an admin.
-const admin_id: Str = "1"
+const admin_id = 1
+
+// Who signed in, and with which stored token. The admin's own token has no hash.
+pub type Bearer { account_id: Int, token_hash: [u8; 32]? }
+
+fn id_of(bearer: Bearer) -> Text { "{bearer.account_id}" }
 
 data TokenOwner is Row { id: Int, role: Role }
 
 // The admin's token is a setting. Every other is stored, as its hash.
-pub fn sign_in(request: http.SignInRequest, admin_token: keys.Key) -> auth.SignIn<Text> {
+pub fn sign_in(request: http.SignInRequest, admin_token: keys.Key) -> auth.SignIn<Bearer> {
   proof = auth.verify_key("ADMIN_TOKEN", request.bearer(), admin_token) catch e {
     return auth.key_unavailable(e)
   }
 
   if proof is not none {
-    return auth.by_proof_lookup(proof, _ => :found(copy admin_id, Int(Role.admin)))
+    admin = Bearer { account_id: admin_id, token_hash: none }
+    return auth.by_proof_lookup_with_id(proof, _ => :found(admin, Int(Role.admin)), id_of)
   }
 
-  auth.by_hash(request.bearer(), hash => {
-    owner = Accounts.whole().find_by_token<TokenOwner>("token_hash", hash) else return :unknown
-    :found("{owner.id}", Int(owner.role))
-  })
+  auth.by_hash_with_id(request.bearer(), find_bearer, id_of)
+}
+
+fn find_bearer(hash: [u8; 32]) -> auth.LookupResult<Bearer> {
+  owner = Accounts.whole().find_by_token<TokenOwner>("token_hash", hash) else return :unknown
+  :found(Bearer { account_id: owner.id, token_hash: hash }, Int(owner.role))
 }
 
 // An `admit` takes this, to ask whether the route writes.
@@ -48,32 +56,51 @@ pub data Sent { request: http.Request }
 
 // Writes take turns, on every copy of the server, from before their handler until their commit. So
 // rows are committed in the order of their numbers, and paging by those misses none.
-fn wait_for_turn(sent: Sent, edit tx: Tx) {
-  if sent.request.may_write() { _ = tx.one<Int>("select 1 from pg_advisory_xact_lock(1)") }
+fn wait_for_turn(edit tx: Tx) { _ = tx.one<Int>("select 1 from pg_advisory_xact_lock(1)") }
+
+// The caller's token may have been replaced since they signed in. That takes a write, so it can't
+// happen during their own write's turn.
+fn let_in(by: SignedIn<Bearer>, sent: Sent, edit tx: Tx) {
+  if sent.request.may_write() { wait_for_turn(edit tx) }
+  hash = by.id.token_hash else return
+  account = tx.one<Int>("select id from {Accounts.readable(by.owner())} where token_hash = {hash}")
+  if account is none { fail error.new(401, "sign in to do this") }
+}
+
+pub check Admin { staff: Staff<Bearer> }
+
+pub Admin is verbs.Caller<Bearer> {
+  checks = ["admin"]
+  fn admit(take by: Staff<Bearer>, sent: Sent, edit tx: Tx) -> Admin {
+    claim if succeeds { let_in returned _ }
+
+    let_in(http.caller_of_staff(by), sent, edit tx)
+    Admin { staff: by }
+  }
 }
 
 pub check Blender { pub account_id: Int }
 
-pub Blender is verbs.Caller<Text> {
+pub Blender is verbs.Caller<Bearer> {
   checks = ["blender"]
-  fn admit(take by: SignedIn<Text>, sent: Sent, edit tx: Tx) -> Blender {
-    claim succeeds == (by.role == Int(Role.blender) and wait_for_turn returned _)
+  fn admit(take by: SignedIn<Bearer>, sent: Sent, edit tx: Tx) -> Blender {
+    claim succeeds == (by.role == Int(Role.blender) and let_in returned _)
 
     if by.role != Int(Role.blender) { fail error.forbidden() }
-    wait_for_turn(sent, edit tx)
-    Blender { account_id: by.id.to_int() else panic("sign_in gives each caller a number") }
+    let_in(by, sent, edit tx)
+    Blender { account_id: by.id.account_id }
   }
 }
 
 pub check FloorStaff { owner: auth.Owner }
 
-pub FloorStaff is verbs.Caller<Text> {
+pub FloorStaff is verbs.Caller<Bearer> {
   checks = ["floor"]
-  fn admit(take by: SignedIn<Text>, sent: Sent, edit tx: Tx) -> FloorStaff {
-    claim if succeeds { by.role == Int(Role.floor) }
+  fn admit(take by: SignedIn<Bearer>, sent: Sent, edit tx: Tx) -> FloorStaff {
+    claim if succeeds { by.role == Int(Role.floor) and let_in returned _ }
 
     if by.role != Int(Role.floor) { fail error.forbidden() }
-    wait_for_turn(sent, edit tx)
+    let_in(by, sent, edit tx)
     FloorStaff { owner: by.owner() }
   }
 }
@@ -87,8 +114,8 @@ Accounts is tables.OfMember {
   member_column = "id"
 }
 
-pub fn accounts(admin: Staff<Text>) -> sql.Writable<Accounts, sql.Everyone> {
-  Accounts.whole().for_staff(admin)
+pub fn accounts(admin: Admin) -> sql.Writable<Accounts, sql.Everyone> {
+  Accounts.whole().for_staff(admin.staff)
 }
 
 // ## The vault

@@ -14,7 +14,7 @@ import server/verbs { Verbs }
 import ./access { FloorStaff, NumberedRecipe, Step }
 import ./recipe { BatchGrams, Recipe, TooSmall, Weight }
 
-pub fn add_routes(edit router: http.Router<Text>) {
+pub fn add_routes(edit router: http.Router<access.Bearer>) {
   router.change("POST /batches", start_batch)
   router.read("GET /batches", list_batches)
   router.query("GET /batches/:id", show_batch)

@@ -10,7 +10,7 @@ import server/verbs { Verbs }
 import ./access { Blender, Blends }
 import ./names { Name }
 
-pub fn add_routes(edit router: http.Router<Text>) {
+pub fn add_routes(edit router: http.Router<access.Bearer>) {
   router.change("POST /blends", add_blend)
   router.read("GET /blends", list_blends)
 }

@@ -10,7 +10,7 @@ import server/verbs { Verbs }
 import ./access { Blender, Ingredients }
 import ./names { BinCode, Name }
 
-pub fn add_routes(edit router: http.Router<Text>) {
+pub fn add_routes(edit router: http.Router<access.Bearer>) {
   router.change("POST /ingredients", add_ingredient)
   router.read("GET /ingredients", list_ingredients)
 }

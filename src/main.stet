@@ -25,7 +25,7 @@ claim before access.newest_recipe(_, _, _) inside batches.start_batch {
 // No other route may save weights, since only this one is proved to save what weighing gave it.
 claim never uses access.save_weights except [batches.start_batch]
 
-fn add_routes(edit router: http.Router<Text>) {
+fn add_routes(edit router: http.Router<access.Bearer>) {
   accounts.add_routes(edit router)
   ingredients.add_routes(edit router)
   blends.add_routes(edit router)

@@ -10,7 +10,7 @@ import server/row
 import server/verbs { Verbs }
 import ./access { Blender }
 
-pub fn add_routes(edit router: http.Router<Text>) {
+pub fn add_routes(edit router: http.Router<access.Bearer>) {
   router.query("GET /ingredients/:id/batches", show_usage)
 }
 

@@ -13,7 +13,7 @@ import ./blends { Blend }
 import ./names { Name }
 import ./recipe { Flaw, Line, OriginClaim, Percent, Recipe }
 
-pub fn add_routes(edit router: http.Router<Text>) {
+pub fn add_routes(edit router: http.Router<access.Bearer>) {
   router.change("POST /blends/:blend_id/versions", add_version)
   router.query("GET /blends/:blend_id/versions", list_versions)
   router.query("GET /blends/:blend_id/versions/:number", show_version)
