@@ -53,6 +53,13 @@ test "only an admin hands out tokens, and a new token ends the last one" {
   })
 }
 
+test "the first admin isn't issued a token, since that couldn't end ADMIN_TOKEN" {
+  with_server(() => {
+    reply = admin().post("/accounts/1/token", "")
+    expect reply.status() == 409 and reply.text_at("code") == "token_is_a_setting"
+  })
+}
+
 test "an admin who is shut out can't finish asking for a blender's token" {
   with_server(() => {
     (ada, bea) = (hire("ada", :admin), hire("bea", :blender))
