@@ -60,6 +60,31 @@ test "the first admin isn't issued a token, since that couldn't end ADMIN_TOKEN"
   })
 }
 
+type AccountId = Int where 1 <= it <= 4
+
+test "an account's newest token works, and no other does" (renewed: [AccountId; 4]) {
+  with_server(() => {
+    var holders: List<List<TestClient>> = [
+      [admin()],
+      [hire("ada", :admin)],
+      [hire("bea", :blender)],
+      [hire("flo", :floor)],
+    ]
+    for id in renewed {
+      reply = admin().post("/accounts/{id}/token", "")
+      if reply.status() == 201 {
+        holders[id - 1].push(with_token("next", reply.text_at("token")))
+      }
+    }
+
+    for clients in holders {
+      for at, client in clients {
+        expect (client.get("/blends").status() == 401) == (at < clients.size - 1)
+      }
+    }
+  })
+}
+
 test "an admin who is shut out can't finish asking for a blender's token" {
   with_server(() => {
     (ada, bea) = (hire("ada", :admin), hire("bea", :blender))
