@@ -19,7 +19,7 @@
 
 ## Other rules
 - No role includes another. An admin can't read a recipe, though they can issue a blender's token, and a blender can't start a batch. All blenders share all blends.
-- To shut someone out, issue their account a new token and throw it away.
+- To shut someone out, issue their account a new token and throw it away. For account 1, change ADMIN_TOKEN instead.
 - A percentage is above 0 and has at most four decimal places. One with more is refused, and never rounded.
 - A version has at most 500 ingredients and one origin claim. A batch is 1 g to 1,000 tonnes. A request's body is at most 64 KiB.
 - Names and regions have 1 to 200 characters. Names needn't be unique.

@@ -33,7 +33,7 @@ api "$BEA" /ingredients/1/batches                    # 51 g in all, in one batch
 | Role | Route | What it does |
 |-|-|-|
 | admin | `POST /accounts` | Adds an `admin`, a `blender` or a `floor` account |
-| admin | `POST /accounts/:id/token` | Issues a token, and ends the account's last one |
+| admin | `POST /accounts/:id/token` | Issues a token, and ends the account's last one. Account 1 gets 409, since its token is ADMIN_TOKEN |
 | blender | `POST`, `GET /ingredients` | Adds or lists ingredients |
 | blender | `GET /ingredients/:id/batches` | Lists the batches that used it, with the grams in each and in all |
 | blender | `POST`, `GET /blends` | Adds or lists blends |

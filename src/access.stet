@@ -22,8 +22,8 @@ pub type Role = floor | blender | admin
 pub Role is Json
 pub Role is Row
 
-// The first migration adds this account, which is an admin.
-const admin_id = 1
+// The first migration adds this account, which is an admin. Its only token is ADMIN_TOKEN.
+pub const admin_id = 1
 
 // Who signed in, and with which stored token. The admin's own token has no hash.
 pub type Bearer { account_id: Int, token_hash: [u8; 32]? }

@@ -168,5 +168,15 @@ pub Migrations is db.Schema {
           check (length(bin) <= 20 and bin ~ '^[A-Z0-9-]*[0-9][A-Z0-9-]*$' and bin !~ '[A-Z][A-Z][A-Z]')
         """,
     ),
+
+    // A stored token for the first admin would go on working after ADMIN_TOKEN was changed.
+    db.step(
+      "first_admin_has_no_stored_token",
+      """
+        update account set token_hash = null where id = 1;
+        alter table account add constraint first_admin_has_no_stored_token
+          check (id <> 1 or token_hash is null)
+        """,
+    ),
   ]
 }

@@ -60,6 +60,16 @@ test "the first admin isn't issued a token, since that couldn't end ADMIN_TOKEN"
   })
 }
 
+test "a token that an older build issued to the first admin stops working" {
+  older_steps = database.Migrations.steps[..25]
+  issue: Sql = "update account set token_hash = sha256('an old token, from an older build')"
+  test_db.run(main, older_steps, inserts: [issue], () => {
+    expect with_token("old", "an old token, from an older build").get("/blends").status() == 401
+    expect admin().get("/blends").status() == 403
+    expect refusal_of("update account set token_hash = 'x'").contains("has_no_stored_token")
+  })
+}
+
 type AccountId = Int where 1 <= it <= 4
 
 test "an account's newest token works, and no other does" (renewed: [AccountId; 4]) {
