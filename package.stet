@@ -9,5 +9,8 @@ limits src/main.stet
   only src/access may use server/tables
   nobody may use db.unchecked
 
+  // The proofs of secrecy are about what a handler returns, and this would go round them.
+  nobody may use http.add_response_header
+
   // The library's callers aren't checked again in a write's transaction, so routes take our own.
   nobody may use http.SignedIn.admit, http.Staff.admit, http.MaybeStaff.admit, verbs.HasRole.admit

@@ -42,6 +42,8 @@ fn start_batch(staff: FloorStaff, edit tx: Tx, new: NewBatch) -> Created<Workshe
     size == new.grams and last access.newest_recipe returned found and identical(newest, found)
   }
 
+  claim never uses Recipe.weigh except [plan_batch]
+
   // Nothing is saved but that plan.
   claim before record_batch(_, _, asked, plan) {
     asked == new and last plan_batch returned planned and identical(plan, planned)
@@ -68,7 +70,7 @@ fn start_batch(staff: FloorStaff, edit tx: Tx, new: NewBatch) -> Created<Workshe
 // All that a batch takes from its recipe.
 data Plan { version_number: Int, weights: List<Weight> }
 
-fn plan_batch(newest: NumberedRecipe?, size: BatchGrams) -> Plan {
+fn plan_batch(newest: NumberedRecipe?, size: BatchGrams) -> Plan uses nothing {
   claim succeeds == (newest is some(version) and version.recipe.weigh(size) returns _)
   claim if succeeds and newest is some(version) {
     result.version_number == version.number and result.weights == version.recipe.weigh(size)
