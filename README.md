@@ -58,7 +58,7 @@ Each weight starts as its exact share, rounded down. Leftover grams go to the la
 **Proved,** about what floor staff learn (src/secrecy.stet, src/batches.stet, src/access.stet and src/main.stet):
 - Starting a batch takes nothing from the recipe that it loaded but the version's number, and each ingredient's id and grams. So the code that saves it and makes its reply gets the same values for any two recipes that weigh alike, whatever their percentages, regions and claims.
 - A batch that's too small gets the same refusal whatever the recipe. The function that loads a recipe for floor staff words no refusal of its own, and no other route calls it.
-- Only a caller whose role is `blender` is admitted as a blender, and only one whose role is `floor` as floor staff.
+- Only a caller whose role is `blender` is admitted as a blender, and only one whose role is `floor` as floor staff. No caller of any role is admitted without the check that their token is still current, though that check itself is only tested.
 
 **Where the proofs stop.** They can't see what a SQL statement reads or writes, or who a token belongs to. So they don't show that the right recipe is loaded, or that the statements behind a floor reply read no name or percentage. They say nothing of how long a reply takes. Nor do they stop the grams or a bin's code from giving something away (see NOTES.md).
 
@@ -66,6 +66,7 @@ Each weight starts as its exact share, rounded down. Leftover grams go to the la
 - A version totals 100% and meets its claim.
 - A batch adds up and meets that claim. A new one has just its version's ingredients, each less than a gram from its exact share.
 - No version, batch or ingredient can be updated or deleted.
+- Account 1 has no stored token.
 - A bin's code has the form that NOTES.md gives. The server tests that again each time that it reads a step.
 
 **Only tested:**
@@ -73,4 +74,6 @@ Each weight starts as its exact share, rounded down. Leftover grams go to the la
 - That a trace finds each batch of an ingredient once, with the grams that the floor was told, against the same model.
 - That the routes check, load, save and show the right rows, and match regions by name.
 - Sign-in, and which role each route asks for.
+- That only an account's newest token works, and that a write which races the end of its token is saved before that or not at all.
+- That no list gains a row behind one that it has shown, however slow a write is.
 - Retries, and simultaneous writes.
