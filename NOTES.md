@@ -1,13 +1,7 @@
 # Notes
 
 ## Open questions
-- **Grams give percentages away.** Whoever weighs a batch can divide a step by the batch size, and so learn each bin's share. The spec asks for both numbers, so this service can only keep back what's in each bin, and never states a percentage. Any floor worker can start a batch of any blend, and one of 1,000,000 g spells the shares out: 504,321 g is 50.4321%. Rounding can also show which bins an origin claim favors. Is that enough, or should a blender release each batch?
-- **A bin's code can give its contents away.** Blenders choose the codes, and floor staff have to see them. Their form keeps out a word of three letters or more, but a blender can still spell a name in pieces, as in `AS-SA-M1` or `PU-ER-1`. Is it enough to trust blenders with that, or should the service assign the codes?
-- **May a batch leave an ingredient out?** In a very small batch, a share can round to 0 g. That batch is refused, since it wouldn't be the blend. Such a share gets no priority for a leftover gram, so 99.9% and 0.1% of 100 g is refused, and not weighed as 99 g and 1 g.
-- **May floor staff see a blend's name, or choose an old version?** They may do neither. A name such as "Jasmine Green" names an ingredient, so they start a batch by the blend's number, and get its newest version.
-- **Do ingredients move between bins?** The spec doesn't say so, and an old batch's steps name its bins. So an ingredient can't be edited or removed, even in the database, and a bin is taken for good.
 - **Should shutting out an admin end the tokens that they issued?** An admin sees each token that they issue, so they can read every recipe with a blender's. Those tokens keep working after the admin's own has ended, and no route lists the accounts or who issued what. Today the only cure is to issue every account a new token.
-- **Should blenders pick regions from a list?** A region is typed, and only its case and outer spaces are ignored. So `Sri  Lanka` with two spaces isn't `Sri Lanka`, and nor is the Turkish `RİZE` the same as `Rize`. That never lets a false claim through, but it refuses a true one, and the ingredient can't be corrected.
 
 ## What must always hold
 1. Floor staff never see an ingredient's name or a percentage, even in an error. The only text of a blender's that they see is a bin's code.
@@ -22,6 +16,8 @@
 ## Other rules
 - No role includes another. An admin can't read a recipe, though they can issue a blender's token, and a blender can't start a batch. All blenders share all blends.
 - To shut someone out, issue their account a new token and throw it away. For account 1, change ADMIN_TOKEN instead.
+- Floor staff may start a batch of any blend, at any size, with no release. They ask by the blend's number, never see its name, and get its newest version.
+- A batch never leaves an ingredient out, and a share under a gram gets no priority for a leftover gram. So 99.9% and 0.1% of 100 g is refused, and not weighed as 99 g and 1 g.
 - A percentage is above 0 and has at most four decimal places. One with more is refused, and never rounded.
 - A version has at most 500 ingredients and one origin claim. A batch is 1 g to 1,000 tonnes. A request's body is at most 64 KiB.
 - Names and regions have 1 to 200 characters. Names needn't be unique.
@@ -30,3 +26,10 @@
 - Steps are in the order of their bin codes, as text. A tie for a leftover gram goes to the ingredient that was added first.
 - A batch counts as having used its ingredients once it's started, and can't be canceled.
 - Writes are saved one at a time. Paging through a list misses no row, and a trace's pages together have just the batches that its last page counts.
+
+## Known limits
+The owner has accepted these.
+- Floor staff can divide a step's grams by the batch's size, and so learn each bin's share. The secret is what each bin holds.
+- Blenders choose the bin codes, which are painted on real bins, and are trusted not to spell names in them.
+- Regions are typed, so `Sri  Lanka` with two spaces isn't `Sri Lanka`, and nor is `RİZE` the same as `Rize`. That can refuse a true claim, but never lets a false one through.
+- For now, an ingredient can't be edited, moved or removed, even in the database. So its bin is taken for good.
