@@ -33,10 +33,17 @@ fn with_token(name: Str, token: Str) -> TestClient {
 
 fn admin() -> TestClient { with_token("admin", admin_token) }
 
-fn hire(name: Str, role: Role) -> TestClient {
+fn add_account(by: TestClient, name: Str, role: Role) -> Int {
   body = json.object().text("name", name).text("role", role.name).finish()
-  id = admin().post("/accounts", body).int_at("id")
-  with_token(name, admin().post("/accounts/{id}/token", "").text_at("token"))
+  by.post("/accounts", body).int_at("id")
+}
+
+fn issue(by: TestClient, id: Int, name: Str) -> TestClient {
+  with_token(name, by.post("/accounts/{id}/token", "").text_at("token"))
+}
+
+fn hire(name: Str, role: Role) -> TestClient {
+  issue(admin(), add_account(admin(), name, role), name)
 }
 
 test "only an admin hands out tokens, and a new token ends the last one" {
@@ -62,8 +69,8 @@ test "the first admin isn't issued a token, since that couldn't end ADMIN_TOKEN"
 
 test "a token that an older build issued to the first admin stops working" {
   older_steps = database.Migrations.steps[..25]
-  issue: Sql = "update account set token_hash = sha256('an old token, from an older build')"
-  test_db.run(main, older_steps, inserts: [issue], () => {
+  stored: Sql = "update account set token_hash = sha256('an old token, from an older build')"
+  test_db.run(main, older_steps, inserts: [stored], () => {
     expect with_token("old", "an old token, from an older build").get("/blends").status() == 401
     expect admin().get("/blends").status() == 403
     expect refusal_of("update account set token_hash = 'x'").contains("has_no_stored_token")
@@ -98,12 +105,12 @@ test "an account's newest token works, and no other does" (renewed: [AccountId; 
 test "an admin who is shut out can't finish asking for a blender's token" {
   with_server(() => {
     (ada, bea) = (hire("ada", :admin), hire("bea", :blender))
-    (late, shut_out) = tasks.all(
+    (late, replaced) = tasks.all(
       () => ada.with_slow_body(1s).post("/accounts/3/token", `{}`),
       () => after(200ms, () => admin().post("/accounts/2/token", "")),
     )
 
-    expect shut_out.status() == 201 and late.status() == 401
+    expect replaced.status() == 201 and late.status() == 401
     expect bea.get("/blends").status() == 200
   })
 }
@@ -623,6 +630,23 @@ test "a list never gains a row behind one that it has shown" {
 }
 
 // ## Shutting someone out
+
+fn shut_out(by: TestClient, id: Int) -> Reply { by.post("/accounts/{id}/shut-out", `{}`) }
+
+test "an admin who is shut out can't use the tokens that she issued" {
+  with_server(() => {
+    (_, ann) = (set_up_breakfast(), hire("ann", :admin))
+    blender = issue(ann, add_account(ann, "mole", :blender), "mole")
+    second_admin = issue(ann, add_account(ann, "spare", :admin), "spare")
+    expect blender.get("/blends/1/versions/1").status() == 200
+
+    expect admin().post("/accounts/3/token", "").status() == 201
+    reply = shut_out(admin(), 3)
+    expect blender.get("/blends/1/versions/1").status() == 401
+    expect second_admin.post("/accounts/3/token", "").status() == 401
+    expect reply.status() == 200 and reply.body == `{"ended":[3,4,5]}`
+  })
+}
 
 table Write  | role: Role | path: Str            | body: Str {
   account    | :admin     | "/accounts"          | `{"name":"Mole","role":"admin"}`
