@@ -1,7 +1,7 @@
 # Notes
 
 ## Open questions
-- **Should shutting out an admin end the tokens that they issued?** An admin sees each token that they issue, so they can read every recipe with a blender's. Those tokens keep working after the admin's own has ended, and no route lists the accounts or who issued what. Today the only cure is to issue every account a new token.
+- **Does "every admin" include one who was added later?** A token with no known issuer counts as coming from every admin, and that's taken at its word. So shutting out any admin ends all such tokens, even if that admin was added after issuers began to be recorded, and so can't have issued them. Having account 1 renew each old token avoids that.
 
 ## What must always hold
 1. Floor staff never see an ingredient's name or a percentage, even in an error. The only text of a blender's that they see is a bin's code.
@@ -12,10 +12,15 @@
 6. Asking where an ingredient went finds every batch that used it, once, with the grams that the floor was told to weigh.
 7. Floor staff see only the batches that they started.
 8. Once an account has a new token, nothing more is saved for its last one, even by a request that had already begun.
+9. Once an account is shut out, no token that it had or that came from it works, and nothing more is saved under one, even by a request that had already begun.
+10. Shutting an account out ends no other token.
+11. Only an admin can list accounts or shut one out.
 
 ## Other rules
 - No role includes another. An admin can't read a recipe, though they can issue a blender's token, and a blender can't start a batch. All blenders share all blends.
-- To shut someone out, issue their account a new token and throw it away. For account 1, change ADMIN_TOKEN instead.
+- A token comes from the admin who issued it, and from everyone that the token used to issue it came from. That's settled when it's issued, whatever happens to the earlier tokens afterwards.
+- A token from a build that recorded no issuers keeps working, and counts as coming from every admin. So does any token that's issued with it.
+- Shutting out can end the caller's own token. Accounts, versions and batches all stay, and a new token lets an account in again.
 - Floor staff may start a batch of any blend, at any size, with no release. They ask by the blend's number, never see its name, and get its newest version.
 - A batch never leaves an ingredient out, and a share under a gram gets no priority for a leftover gram. So 99.9% and 0.1% of 100 g is refused, and not weighed as 99 g and 1 g.
 - A percentage is above 0 and has at most four decimal places. One with more is refused, and never rounded.

@@ -648,14 +648,15 @@ test "an admin who is shut out can't use the tokens that she issued" {
   })
 }
 
-table Write  | role: Role | path: Str            | body: Str {
-  account    | :admin     | "/accounts"          | `{"name":"Mole","role":"admin"}`
-  token      | :admin     | "/accounts/2/token"  | `{}`
-  own_token  | :admin     | "/accounts/3/token"  | `{}`
-  ingredient | :blender   | "/ingredients"       | `{"name":"Sencha","region":"Uji","bin":"D-4"}`
-  blend      | :blender   | "/blends"            | `{"name":"Afternoon"}`
-  version    | :blender   | "/blends/1/versions" | `{"lines":[{"ingredient_id":1,"percent":100}]}`
-  batch      | :floor     | "/batches"           | `{"blend_id":1,"grams":100}`
+table Write  | role: Role | status: Int | path: Str              | body: Str {
+  account    | :admin     | 201         | "/accounts"            | `{"name":"Mole","role":"admin"}`
+  token      | :admin     | 201         | "/accounts/2/token"    | `{}`
+  own_token  | :admin     | 201         | "/accounts/3/token"    | `{}`
+  shut_out   | :admin     | 200         | "/accounts/2/shut-out" | `{}`
+  ingredient | :blender   | 201         | "/ingredients"         | `{"name":"Sencha","region":"Uji","bin":"D-4"}`
+  blend      | :blender   | 201         | "/blends"              | `{"name":"Afternoon"}`
+  version    | :blender   | 201         | "/blends/1/versions"   | `{"lines":[{"ingredient_id":1,"percent":100}]}`
+  batch      | :floor     | 201         | "/batches"             | `{"blend_id":1,"grams":100}`
 }
 
 fn stored_rows() -> List<List<Text?>> {
@@ -666,26 +667,140 @@ fn stored_rows() -> List<List<Text?>> {
     """)
 }
 
-// Each write is held up by its own body, and then by each of the server's calls in turn.
-test "once someone is shut out, nothing more of theirs is saved" {
+// The write is held up by its own body, and then by each of the server's calls in turn.
+fn Write.race(self, leaver: TestClient, end_token: fn()) -> Reply {
+  slow_leaver = leaver.with_slow_body(each(0s, 1s))
+  (reply, rows_then) = simulate(
+    only: [:slow],
+    () => tasks.all(
+      () => with_retry(() => slow_leaver.post(@path, @body)),
+      () => after(200ms, () => {
+        end_token()
+        stored_rows()
+      }),
+    ),
+  )
+
+  expect stored_rows() == rows_then
+  expect reply.status() == @status or reply.status() == 401
+  reply
+}
+
+test "once an account has a new token, nothing more is saved under its last one" {
   set_time_limit(5m)
   write = each(Write.all)
   with_server(() => {
-    (_, leaver) = (set_up_breakfast(), hire("lee", write.role).with_slow_body(each(0s, 1s)))
-    (reply, rows_then) = simulate(
-      only: [:slow],
-      () => tasks.all(
-        () => with_retry(() => leaver.post(write.path, write.body)),
-        () => after(200ms, () => {
-          expect with_retry(() => admin().post("/accounts/3/token", "")).status() == 201
-          stored_rows()
-        }),
-      ),
-    )
-
-    expect stored_rows() == rows_then
-    expect reply.status() is 201 | 401
+    (_, leaver) = (set_up_breakfast(), hire("lee", write.role))
+    _ = write.race(leaver, () => {
+      expect with_retry(() => admin().post("/accounts/3/token", "")).status() == 201
+    })
   })
+}
+
+test "once an admin is shut out, nothing more is saved under a token that came from her" {
+  set_time_limit(5m)
+  write = each(Write.all)
+  with_server(() => {
+    _ = set_up_breakfast()
+    (id, ann) = (add_account(admin(), "lee", write.role), hire("ann", :admin))
+    leaver = issue(ann, id, "lee")
+    reply = write.race(leaver, () => {
+      expect with_retry(() => shut_out(admin(), 4)).status() == 200
+    })
+
+    expect not is_let_in(leaver)
+    if write is :token | :own_token and reply.status() == 201 {
+      expect not is_let_in(with_token("last minute", reply.text_at("token")))
+    }
+  })
+}
+
+// ## Tokens against a plain model
+// The model is written from NOTES.md. Each token carries everyone that it comes from.
+
+fn is_let_in(client: TestClient) -> Bool {
+  status = client.get("/blends").status()
+  expect status is 200 | 401 | 403
+  status != 401
+}
+
+// A build that recorded no issuers left the admins 2 and 3, the blender 4 and the floor workers 5
+// and 6, each with a token.
+fn with_old_accounts(scene: fn()) {
+  accounts: Sql = """
+    insert into account (name, role)
+    values ('al', 'admin'), ('amy', 'admin'), ('bea', 'blender'), ('flo', 'floor'), ('fay', 'floor')
+    """
+  tokens: Sql = """
+    update account set token_hash = sha256(('an old token, of the account ' || id)::bytea) where id > 1
+    """
+  test_db.run(main, database.Migrations.steps[..26], inserts: [accounts, tokens], scene)
+}
+
+fn old_token(id: Int) -> TestClient { with_token("old {id}", "an old token, of the account {id}") }
+
+// Accounts 7 and 8 are added to those.
+const model_admins = [1, 2, 3, 7, 8]
+
+data ModelToken { account: Int, client: TestClient, comes_from: List<Int>, works: Bool = true }
+
+type Turn = Int where 0 <= it <= 59
+type Target = Int where 2 <= it <= 8
+
+// A few tokens are issued, and then an account is shut out. Each turn picks an admin to do it, from
+// those who are let in by then.
+data Spell { issued: [(Turn, Target); 5], shut_out: (Turn, Target) }
+
+fn admin_for(turn: Turn, tokens: [ModelToken]) -> ModelToken {
+  admins = tokens.filter(token => token.works and model_admins.has(token.account))
+  admins[admins.size - 1 - turn % admins.size]
+}
+
+test "shutting an account out ends its token and those that come from it, and no other" (
+  spells: [Spell; 3],
+) {
+  set_time_limit(5m)
+  with_old_accounts(() => {
+    for name in ["ann", "sam"] { _ = add_account(admin(), name, :admin) }
+    var tokens: List<ModelToken> = [ModelToken { account: 1, client: admin(), comes_from: [] }]
+    for account in 2..=6 {
+      tokens.push(ModelToken {
+        account,
+        client: old_token(account),
+        comes_from: copy model_admins[..],
+      })
+    }
+
+    for spell in spells {
+      for (turn, account) in spell.issued {
+        by = admin_for(turn, tokens)
+        for edit token in tokens {
+          if token.account == account { token.works = false }
+        }
+
+        client = issue(by.client, account, "token {tokens.size}")
+        tokens.push(ModelToken { account, client, comes_from: by.comes_from + [by.account] })
+      }
+
+      expect_tokens(tokens)
+      (turn, leaver) = spell.shut_out
+      reply = shut_out(admin_for(turn, tokens).client, leaver)
+      var ended = List<Int>()
+      for edit token in tokens {
+        if token.works and (token.account == leaver or token.comes_from.has(leaver)) {
+          token.works = false
+          ended.push(token.account)
+        }
+      }
+
+      expect_tokens(tokens)
+      expect reply.status() == 200 and reply.json_at("ended") == json.encode(ended.sorted())
+    }
+  })
+}
+
+fn expect_tokens(tokens: [ModelToken]) {
+  for token in tokens { expect is_let_in(token.client) == token.works }
 }
 
 // ## Secrecy
