@@ -26,7 +26,7 @@ pub Role is Row
 pub const admin_id = 1
 
 // Who signed in, and with which stored token. The admin's own token has no hash.
-pub type Bearer { account_id: Int, token_hash: [u8; 32]? }
+pub type Bearer { pub readonly account_id: Int, pub readonly token_hash: [u8; 32]? }
 
 fn id_of(bearer: Bearer) -> Text { "{bearer.account_id}" }
 
@@ -68,6 +68,8 @@ fn let_in(by: SignedIn<Bearer>, sent: Sent, edit tx: Tx) {
 }
 
 pub check Admin { staff: Staff<Bearer> }
+
+pub fn Admin.bearer(self) -> Bearer { @staff.id }
 
 pub Admin is verbs.Caller<Bearer> {
   checks = ["admin"]

@@ -1,4 +1,4 @@
-// An admin adds accounts, and hands out their tokens.
+// An admin adds accounts, hands out their tokens, and shuts them out.
 import error
 import json { Json }
 import sql { Row }
@@ -11,10 +11,13 @@ import ./access { Admin, Role }
 import ./names { Name }
 
 pub fn add_routes(edit router: http.Router<access.Bearer>) {
+  claim before http.Router.adds(_, route, _) { route.entry is :staff }
+
   router.change("POST /accounts", add_account)
 
   // A token is never stored, so a retry can't be sent the same one. It gets a new one.
   router.change("POST /accounts/:id/token", replace_token, key: :ignored)
+  router.change("POST /accounts/:id/shut-out", shut_out)
 }
 
 data NewAccount is Json { name: Name, role: Role }
@@ -27,13 +30,62 @@ fn add_account(admin: Admin, edit tx: Tx, new: NewAccount) -> Created<Added> {
     """)))
 }
 
-// The account's last token stops working. `must_change` fails with 404 if no row matches.
-fn replace_token(admin: Admin, edit tx: Tx, id: Int) -> http.Response {
+fn refuse_first_admin(id: Int) {
   if id == access.admin_id {
     fail error.conflict("change ADMIN_TOKEN to replace this token", code: "token_is_a_setting")
   }
+}
 
+// Who a token comes from.
+data Origin is Row { from_admins: List<Int> = [], from_every_admin: Bool = false }
+
+spec fn Origin.has(self, admin_id: Int) -> Bool { @from_every_admin or @from_admins.has(admin_id) }
+
+// Returns the origin of a token that's issued with a token of this origin.
+fn Origin.passed_on_by(self, issuer_id: Int) -> Origin {
+  claim every id: Int { result.has(id) == (id == issuer_id or @has(id)) }
+
+  var next = self
+  next.from_admins.push_unique(issuer_id)
+  next
+}
+
+fn origin_of_caller(admin: Admin, edit tx: Tx) -> Origin {
+  caller = admin.bearer()
+  hash = caller.token_hash else return Origin {}  // Nobody issued ADMIN_TOKEN.
+  recorded = tx.one<Origin>(
+    "select * from {access.accounts(admin)} where id = {caller.account_id} and origin_of = {hash}"
+  )
+  recorded else Origin { from_every_admin: true }
+}
+
+// The account's last token stops working. `must_change` fails with 404 if no row matches.
+fn replace_token(admin: Admin, edit tx: Tx, id: Int) -> http.Response {
+  refuse_first_admin(id)
+  issuer_id = admin.bearer().account_id
+  origin = origin_of_caller(admin, edit tx).passed_on_by(issuer_id)
   token = auth.new_token()
-  tx.must_change("update {access.accounts(admin)} set token_hash = {token.hash} where id = {id}")
+  tx.must_change("""
+    update {access.accounts(admin)}
+    set token_hash = {token.hash}, origin_of = {token.hash}, issued_by = {issuer_id},
+      from_admins = {origin.from_admins}::bigint[], from_every_admin = {origin.from_every_admin}
+    where id = {id}
+    """)
   http.json_with_token(201, "token", token)
+}
+
+data ShutOut is Json { ended: List<Int> }
+
+fn shut_out(admin: Admin, edit tx: Tx, id: Int) -> ShutOut {
+  refuse_first_admin(id)
+  accounts = access.accounts(admin)
+  role = error.found(tx.one<Role>("select role from {accounts} where id = {id}"))
+  ended = tx.execute_all<Int>("""
+    update {accounts} set token_hash = null
+    where token_hash is not null and (id = {id} or case
+      when origin_of = token_hash and not from_every_admin then {id} = any(from_admins)
+      else {role == :admin} end)
+    returning id
+    """)
+  ShutOut { ended: ended.sorted() }
 }

@@ -178,5 +178,18 @@ pub Migrations is db.Schema {
           check (id <> 1 or token_hash is null)
         """,
     ),
+
+    // These describe the token whose hash is origin_of, and only count while that's the account's
+    // token. So a token from an older build has no origin, even if that build is still serving.
+    db.step(
+      "add_token_origin",
+      """
+        alter table account
+          add column origin_of bytea,
+          add column issued_by bigint,
+          add column from_admins bigint[] not null default array[]::bigint[],
+          add column from_every_admin boolean not null default true
+        """,
+    ),
   ]
 }

@@ -803,6 +803,17 @@ fn expect_tokens(tokens: [ModelToken]) {
   for token in tokens { expect is_let_in(token.client) == token.works }
 }
 
+test "a token that an older build issues during a deploy comes from every admin" {
+  with_server(() => {
+    _ = [hire("ann", :admin), hire("sam", :admin), hire("bea", :blender), hire("flo", :floor)]
+    expect refusal_of(
+      "update account set token_hash = sha256('an old token, of the account 3') where id = 3"
+    ) == "nothing refused it"
+    _ = issue(old_token(3), 4, "bea")
+    expect shut_out(admin(), 2).body == `{"ended":[2,3,4]}`
+  })
+}
+
 // ## Secrecy
 
 test "floor staff get the same refusal from the vault, whatever they ask for" {
