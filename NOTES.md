@@ -14,7 +14,7 @@
 8. Once an account has a new token, nothing more is saved for its last one, even by a request that had already begun.
 9. Once an account is shut out, no token that it had or that came from it works, and nothing more is saved under one, even by a request that had already begun.
 10. Shutting an account out ends no other token.
-11. Only an admin can list accounts or shut one out.
+11. Only an admin can list accounts or shut one out. The list never shows a token or its hash.
 
 ## Other rules
 - No role includes another. An admin can't read a recipe, though they can issue a blender's token, and a blender can't start a batch. All blenders share all blends.

@@ -3,8 +3,9 @@ import error
 import json { Json }
 import sql { Row }
 import server/auth
-import server/db { Tx }
+import server/db { Page, Tx }
 import server/http { Created }
+import server/owned
 import server/row
 import server/verbs { Verbs }
 import ./access { Admin, Role }
@@ -14,6 +15,7 @@ pub fn add_routes(edit router: http.Router<access.Bearer>) {
   claim before http.Router.adds(_, route, _) { route.entry is :staff }
 
   router.change("POST /accounts", add_account)
+  router.read("GET /accounts", list_accounts)
 
   // A token is never stored, so a retry can't be sent the same one. It gets a new one.
   router.change("POST /accounts/:id/token", replace_token, key: :ignored)
@@ -28,6 +30,23 @@ fn add_account(admin: Admin, edit tx: Tx, new: NewAccount) -> Created<Added> {
     insert into {access.accounts(admin)} (name, role) values ({new.name}, {new.role})
     returning *
     """)))
+}
+
+data Account is Json, Row {
+  id: Int,
+  name: Text,
+  role: Role,
+  has_token: Bool,
+  token_issued_by: Int?,
+}
+
+fn list_accounts(admin: Admin, paging: owned.Wanted<100>) -> Page<Account> {
+  listed: sql.Rows<Account> = """
+    select id, name, role, (token_hash is not null or id = {access.admin_id}) as has_token,
+      case when origin_of = token_hash then issued_by end as token_issued_by
+    from {access.accounts(admin)}
+    """
+  db.page<Account>(listed, "id", paging.page())
 }
 
 fn refuse_first_admin(id: Int) {

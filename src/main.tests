@@ -115,6 +115,26 @@ test "an admin who is shut out can't finish asking for a blender's token" {
   })
 }
 
+test "only an admin lists accounts, a page at a time, and sees no token" {
+  with_server(() => {
+    (ann, bea, flo) = (hire("ann", :admin), hire("bea", :blender), hire("flo", :floor))
+    _ = add_account(ann, "fay", :floor)
+    _ = issue(ann, add_account(ann, "ben", :blender), "ben")
+    first = ann.get("/accounts?limit=4")
+    expect first.json_at("items")
+      == `[{"id":1,"name":"admin","role":"admin","has_token":true},`
+        + `{"id":2,"name":"ann","role":"admin","has_token":true,"token_issued_by":1},`
+        + `{"id":3,"name":"bea","role":"blender","has_token":true,"token_issued_by":1},`
+        + `{"id":4,"name":"flo","role":"floor","has_token":true,"token_issued_by":1}]`
+    expect ann.get("/accounts?after={first.text_at("next")}").body
+      == `{"items":[{"id":5,"name":"fay","role":"floor","has_token":false},`
+        + `{"id":6,"name":"ben","role":"blender","has_token":true,"token_issued_by":2}]}`
+
+    for client in [bea, flo] { expect client.get("/accounts").status() == 403 }
+    expect anonymous().get("/accounts").status() == 401
+  })
+}
+
 // ## Ingredients
 
 fn add_ingredient(client: TestClient, name: Str, region: Str, bin: Str) -> Reply {
@@ -590,6 +610,7 @@ test "a trace's pages have every batch that it counts, even one that was slow to
 // ## Lists
 
 table Listing | path: Str                | key: Str {
+  accounts    | "/accounts"              | "id"
   ingredients | "/ingredients"           | "id"
   blends      | "/blends"                | "id"
   versions    | "/blends/1/versions"     | "number"
@@ -599,6 +620,7 @@ table Listing | path: Str                | key: Str {
 
 fn Listing.add(self, blender: TestClient, worker: TestClient, bin: Str) -> Reply {
   match self {
+    :accounts => admin().post("/accounts", `{"name":"Fern","role":"floor"}`)
     :ingredients => add_ingredient(blender, "Sencha", "Uji", bin)
     :blends => blender.post("/blends", `{"name":"Afternoon"}`)
     :versions => add_version(blender, 1, [(2, "100")])
@@ -613,7 +635,12 @@ test "a list never gains a row behind one that it has shown" {
   with_server(() => {
     (bea, ben) = (set_up_breakfast(), hire("ben", :blender))
     (flo, fay) = (hire("flo", :floor), hire("fay", :floor))
-    (reader, second_worker) = if listing is :own_batches { (flo, flo) } else { (bea, fay) }
+    (reader, second_worker) = match listing {
+      :accounts => (admin(), fay)
+      :own_batches => (flo, flo)
+      else => (bea, fay)
+    }
+
     (first, second, meanwhile) = simulate(
       only: [:slow],
       () => tasks.all(
@@ -632,6 +659,22 @@ test "a list never gains a row behind one that it has shown" {
 // ## Shutting someone out
 
 fn shut_out(by: TestClient, id: Int) -> Reply { by.post("/accounts/{id}/shut-out", `{}`) }
+
+// Says what GET /accounts shows of each account's token, in order.
+fn listed_tokens() -> Text {
+  json.parse(admin().get("/accounts").body)
+    .at("items")
+    .items()
+    .map(item => {
+      match (item.at("has_token").bool(), item.at("token_issued_by").opt_int()) {
+        (true, some(id)) => "by {id}"
+        (true, none) => "no issuer"
+        (false, some(id)) => "ended, but by {id}"
+        (false, none) => "none"
+      }
+    })
+    .join(", ")
+}
 
 test "an admin who is shut out can't use the tokens that she issued" {
   with_server(() => {
@@ -742,7 +785,13 @@ fn old_token(id: Int) -> TestClient { with_token("old {id}", "an old token, of t
 // Accounts 7 and 8 are added to those.
 const model_admins = [1, 2, 3, 7, 8]
 
-data ModelToken { account: Int, client: TestClient, comes_from: List<Int>, works: Bool = true }
+data ModelToken {
+  account: Int,
+  client: TestClient,
+  issued_by: Int? = none,
+  comes_from: List<Int>,
+  works: Bool = true,
+}
 
 type Turn = Int where 0 <= it <= 59
 type Target = Int where 2 <= it <= 8
@@ -779,7 +828,12 @@ test "shutting an account out ends its token and those that come from it, and no
         }
 
         client = issue(by.client, account, "token {tokens.size}")
-        tokens.push(ModelToken { account, client, comes_from: by.comes_from + [by.account] })
+        tokens.push(ModelToken {
+          account,
+          client,
+          issued_by: by.account,
+          comes_from: by.comes_from + [by.account],
+        })
       }
 
       expect_tokens(tokens)
@@ -801,6 +855,13 @@ test "shutting an account out ends its token and those that come from it, and no
 
 fn expect_tokens(tokens: [ModelToken]) {
   for token in tokens { expect is_let_in(token.client) == token.works }
+  expect listed_tokens()
+    == List
+      .filled_by(8, at => {
+        token = tokens.first_where(each => each.works and each.account == at + 1) else return "none"
+        if token.issued_by is some(id) { "by {id}" } else { "no issuer" }
+      })
+      .join(", ")
 }
 
 test "a token that an older build issues during a deploy comes from every admin" {
@@ -810,6 +871,7 @@ test "a token that an older build issues during a deploy comes from every admin"
       "update account set token_hash = sha256('an old token, of the account 3') where id = 3"
     ) == "nothing refused it"
     _ = issue(old_token(3), 4, "bea")
+    expect listed_tokens() == "no issuer, by 1, no issuer, by 3, by 1"
     expect shut_out(admin(), 2).body == `{"ended":[2,3,4]}`
   })
 }
