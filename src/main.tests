@@ -691,6 +691,77 @@ test "an admin who is shut out can't use the tokens that she issued" {
   })
 }
 
+test "admins come and go, and the floor keeps working" {
+  with_server(() => {
+    var ann = hire("ann", :admin), flo = hire("flo", :floor)
+    expect add_account(ann, "sam", :admin) == 4 and add_account(ann, "bea", :blender) == 5
+    var sam = issue(ann, 4, "sam")
+    var bea = issue(sam, 5, "bea")
+    sam = issue(sam, 4, "sam")
+    expect ids_in(admin().get("/accounts"), "id") == [1, 2, 3, 4, 5]
+    expect listed_tokens() == "no issuer, by 1, by 1, by 4, by 4"
+    for (client, status) in [(flo, 403), (bea, 403), (anonymous(), 401)] {
+      expect client.get("/accounts").status() == status and shut_out(client, 2).status() == status
+    }
+
+    // Renewing his own token didn't part Sam from Ann.
+    stock_shelves(bea)
+    expect add_version(bea, add_blend(bea, "Plain"), [(1, "60"), (2, "40")]).status() == 201
+    first_batch = start_batch(flo, 1, 100)
+    expect shut_out(admin(), 2).body == `{"ended":[2,4,5]}`
+    expect not [ann, sam, bea].any(client => is_let_in(client))
+    expect listed_tokens() == "no issuer, none, by 1, none, none"
+    second_batch = start_batch(flo, 1, 200)
+    expect first_batch.status() == 201 and second_batch.status() == 201
+    expect shut_out(admin(), 2).body == `{"ended":[]}`
+
+    // Bea's token still comes from Ann once Sam's no longer does.
+    ann = issue(admin(), 2, "ann")
+    bea = issue(issue(ann, 4, "sam"), 5, "bea")
+    sam = issue(admin(), 4, "sam")
+    expect is_let_in(bea)
+    expect shut_out(admin(), 2).body == `{"ended":[2,5]}`
+    expect is_let_in(sam)
+
+    // A caller can end their own token.
+    ann = issue(sam, 2, "ann")
+    last_reply = shut_out(ann, 4)
+    expect last_reply.status() == 200 and last_reply.body == `{"ended":[2,4]}`
+    expect not is_let_in(ann)
+
+    refusal = shut_out(admin(), 1)
+    expect refusal.status() == 409 and refusal.text_at("code") == "token_is_a_setting"
+    expect shut_out(admin(), 99).status() == 404
+    expect is_let_in(flo)
+
+    expect shut_out(admin(), 3).body == `{"ended":[3]}`
+    flo = issue(admin(), 3, "flo")
+    expect ids_in(flo.get("/batches"), "id") == [2, 1]
+    expect flo.get("/batches/1").body == first_batch.body
+    expect flo.get("/batches/2").body == second_batch.body
+  })
+}
+
+test "a retry of a shut-out is told who lost a token, even if the first reply was lost" {
+  with_server(() => {
+    ann = hire("ann", :admin)
+    _ = issue(ann, add_account(ann, "bea", :blender), "bea")
+    owner = admin().with_header("idempotency-key", "k")
+    _ = simulate(only: [:lost_reply], () => shut_out(owner, 2))
+    expect shut_out(owner, 2).body == `{"ended":[2,3]}`
+  })
+}
+
+test "of two admins who shut each other out at once, just one is left" {
+  with_server(() => {
+    admins = [hire("ann", :admin), hire("sam", :admin)]
+    statuses =
+      simulate(only: [], () => tasks.map_index(2, i => shut_out(admins[i], 3 - i).status()))
+    expect statuses.sorted() == [200, 401]
+    for i, client in admins { expect is_let_in(client) == (statuses[i] == 200) }
+  })
+}
+
 table Write  | role: Role | status: Int | path: Str              | body: Str {
   account    | :admin     | 201         | "/accounts"            | `{"name":"Mole","role":"admin"}`
   token      | :admin     | 201         | "/accounts/2/token"    | `{}`
@@ -862,6 +933,17 @@ fn expect_tokens(tokens: [ModelToken]) {
         if token.issued_by is some(id) { "by {id}" } else { "no issuer" }
       })
       .join(", ")
+}
+
+test "an old token keeps working, and comes from every admin but from nobody else" {
+  with_old_accounts(() => {
+    for id in 2..=6 { expect is_let_in(old_token(id)) }
+    expect listed_tokens() == List.filled(6, "no issuer").join(", ")
+    amy = issue(admin(), 3, "amy")
+    expect shut_out(admin(), 6).body == `{"ended":[6]}`
+    expect shut_out(admin(), 2).body == `{"ended":[2,4,5]}`
+    expect is_let_in(amy)
+  })
 }
 
 test "a token that an older build issues during a deploy comes from every admin" {
