@@ -1,6 +1,7 @@
 #!/usr/bin/env python3
 """Runs two copies of the built server on one database. Sends them the largest recipe and batch,
-and then many writes at once, and checks every reply with exact arithmetic."""
+and then many writes at once, and checks every reply with exact arithmetic. Last, shuts out an
+admin who is adding admins as fast as she can."""
 import json
 import os
 import random
@@ -15,7 +16,7 @@ PORTS = [int(os.environ["PORT"]), int(os.environ["PORT"]) + 1]
 WHOLE = 1_000_000  # A share is in millionths.
 
 
-def call(token, path, body=None, status=200):
+def send(token, path, body=None):
     request = urllib.request.Request(
         f"http://127.0.0.1:{random.choice(PORTS)}{path}",
         data=None if body is None else json.dumps(body).encode(),
@@ -25,9 +26,13 @@ def call(token, path, body=None, status=200):
         reply = urllib.request.urlopen(request, timeout=60)
     except urllib.error.HTTPError as refusal:
         reply = refusal
-    text = reply.read()
-    assert reply.status == status, (path, reply.status, text)
-    return json.loads(text)
+    return reply.status, json.loads(reply.read())
+
+
+def call(token, path, body=None, status=200):
+    got, reply = send(token, path, body)
+    assert got == status, (path, got, reply)
+    return reply
 
 
 def wait_until_up(port):
@@ -129,6 +134,42 @@ def run():
         assert found == expected
 
 
+def shut_out_a_busy_admin():
+    ann = call(ADMIN, "/accounts", {"name": "Ann", "role": "admin"}, 201)["id"]
+    tokens = {ann: call(ADMIN, f"/accounts/{ann}/token", {}, 201)["token"]}
+
+    # Each new admin adds the next, until one is refused.
+    def add_admins(token):
+        for _ in range(2000):
+            status, reply = send(token, "/accounts", {"name": "Mole", "role": "admin"})
+            if status == 201:
+                id = reply["id"]
+                status, reply = send(token, f"/accounts/{id}/token", {})
+            if status != 201:
+                return status
+            token = tokens[id] = reply["token"]
+
+    with ThreadPoolExecutor(4) as pool:
+        chains = [pool.submit(add_admins, tokens[ann]) for _ in range(4)]
+        while len(tokens) < 1000 and not any(chain.done() for chain in chains):
+            time.sleep(0.01)
+        began = time.time()
+        ended = call(ADMIN, f"/accounts/{ann}/shut-out", {})["ended"]
+        print(f"ending {len(ended):,} tokens: {time.time() - began:.2f} s")
+        assert [chain.result() for chain in chains] == [401] * 4
+
+    assert ended == sorted(tokens)
+    for token in tokens.values():
+        call(token, "/accounts", status=401)
+    page = call(ADMIN, "/accounts")
+    listed = page["items"]
+    while "next" in page:
+        page = call(ADMIN, f"/accounts?after={page['next']}")
+        listed += page["items"]
+    assert set(ended) <= {account["id"] for account in listed}
+    assert [account["id"] for account in listed if account["has_token"]] == list(range(1, ann))
+
+
 servers = []
 try:
     for port in PORTS:
@@ -138,6 +179,7 @@ try:
     for port in PORTS:
         wait_until_up(port)
     run()
+    shut_out_a_busy_admin()
 finally:
     for server in servers:
         server.terminate()
