@@ -877,7 +877,7 @@ fn admin_for(turn: Turn, tokens: [ModelToken]) -> ModelToken {
 }
 
 test "shutting an account out ends its token and those that come from it, and no other" (
-  spells: [Spell; 3],
+  spells: [Spell; 8],
 ) {
   set_time_limit(5m)
   with_old_accounts(() => {
