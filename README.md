@@ -33,7 +33,9 @@ api "$BEA" /ingredients/1/batches                    # 51 g in all, in one batch
 | Role | Route | What it does |
 |-|-|-|
 | admin | `POST /accounts` | Adds an `admin`, a `blender` or a `floor` account |
+| admin | `GET /accounts` | Lists each account's `id`, `name`, `role` and `has_token`, and `token_issued_by` if it has a token whose issuer is known |
 | admin | `POST /accounts/:id/token` | Issues a token, and ends the account's last one. Account 1 gets 409, since its token is ADMIN_TOKEN |
+| admin | `POST /accounts/:id/shut-out` | Ends the account's token and every token that comes from it, and lists their accounts in `ended`. Account 1 gets 409 |
 | blender | `POST`, `GET /ingredients` | Adds or lists ingredients |
 | blender | `GET /ingredients/:id/batches` | Lists the batches that used it, with the grams in each and in all |
 | blender | `POST`, `GET /blends` | Adds or lists blends |
@@ -47,6 +49,20 @@ A list has `items`, and a `next` to pass as `?after=` if there are more. To retr
 
 Each weight starts as its exact share, rounded down. Leftover grams go to the largest remainders, but to the claimed region's first if it needs them. So rounding never breaks a claim, and a batch is only refused if that leaves an ingredient with 0 g.
 
+## When someone leaves
+Shut their account out. For a blender or a floor worker, that ends just their own token.
+
+**When an admin leaves,** a new token for their account isn't enough, since they saw each token that they issued, and could issue more with those.
+1. Shut them out, as in `api "$ADMIN_TOKEN" /accounts/7/shut-out '{}'`. That ends every token that comes from them, however many steps away. It may end yours, so use ADMIN_TOKEN if you can.
+2. Look up the accounts in `ended` with `GET /accounts`, and issue a new token to each person who should still have one. Leave any account that you don't recognize without one.
+
+A token from before issuers were recorded counts as coming from every admin, and so does any that's issued with it. So shutting out any admin ends all of those. To keep that from stopping the floor, renew them beforehand with ADMIN_TOKEN.
+
+**When whoever held ADMIN_TOKEN leaves,** every token has to go, since each goes back to that one. Changing the setting ends none of them.
+1. Change ADMIN_TOKEN, and restart every copy of the server.
+2. With the new one, read every page of `GET /accounts`, and shut out each account but 1, admins first.
+3. Check that the list shows a token for account 1 alone. Then issue a new token to each person who should still have one.
+
 ## How sure it is
 **Proved,** about recipes and weights (src/recipe.stet, src/weighing.stet, src/leftovers.stet and src/batches.stet):
 - The check of a recipe passes exactly when it totals 100%, meets its origin claim, repeats no ingredient and has at most 500.
@@ -59,6 +75,10 @@ Each weight starts as its exact share, rounded down. Leftover grams go to the la
 - Starting a batch takes nothing from the recipe that it loaded but the version's number, and each ingredient's id and grams. So the code that saves it and makes its reply gets the same values for any two recipes that weigh alike, whatever their percentages, regions and claims.
 - A batch that's too small gets the same refusal whatever the recipe. The function that loads a recipe for floor staff words no refusal of its own, and no other route calls it.
 - Only a caller whose role is `blender` is admitted as a blender, and only one whose role is `floor` as floor staff. No caller of any role is admitted without the check that their token is still current, though that check itself is only tested.
+
+**Proved,** about accounts (src/accounts.stet):
+- Each route for accounts asks for the library's staff role. That this means an admin is only tested.
+- The origin that's worked out for a new token has its issuer, everyone in the origin of the issuer's token, and nobody else. Loading and saving origins, and ending tokens by them, are only tested.
 
 **Where the proofs stop.** They can't see what a SQL statement reads or writes, or who a token belongs to. So they don't show that the right recipe is loaded, or that the statements behind a floor reply read no name or percentage. They say nothing of how long a reply takes. Nor do they stop the grams or a bin's code from giving something away (see NOTES.md).
 
@@ -75,5 +95,6 @@ Each weight starts as its exact share, rounded down. Leftover grams go to the la
 - That the routes check, load, save and show the right rows, and match regions by name.
 - Sign-in, and which role each route asks for.
 - That only an account's newest token works, and that a write which races the end of its token is saved before that or not at all.
+- That shutting an account out ends its token and those that come from it, and no other, and that the list of accounts shows this. Generated histories, which begin with old tokens, are compared with a plain model.
 - That no list gains a row behind one that it has shown, however slow a write is.
 - Retries, and simultaneous writes.
