@@ -134,6 +134,16 @@ pub Ingredients is row_ids.Table {
 
 pub fn ingredients(_: Blender) -> sql.Writable<Ingredients, sql.Everyone> { Ingredients.rows() }
 
+pub type Lots {}
+Lots is tables.Shared { name = "lot" }
+
+pub Lots is row_ids.Table {
+  Key = Int
+  fn column() -> row_ids.Column { Lots.whole().ids_in("id") }
+}
+
+pub fn lots(_: Blender) -> sql.Writable<Lots, sql.Everyone> { Lots.rows() }
+
 pub type Blends {}
 Blends is tables.Shared { name = "blend" }
 

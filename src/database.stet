@@ -191,5 +191,31 @@ pub Migrations is db.Schema {
           add column from_every_admin boolean not null default true
         """,
     ),
+
+    db.step(
+      "create_lot",
+      """
+        create table lot (
+          id bigserial primary key,
+          ingredient_id bigint not null references ingredient,
+          code text not null,
+          grams bigint not null check (grams >= 1),
+          remaining_grams bigint not null,
+          written_off_grams bigint not null default 0 check (written_off_grams >= 0),
+          held boolean not null default false,
+          constraint lot_is_not_overdrawn check (remaining_grams >= 0),
+          constraint lot_is_not_overfilled check (remaining_grams + written_off_grams <= grams));
+        create index lot_by_ingredient on lot (ingredient_id, id)
+        """,
+    ),
+    db_rules.on_update(
+      "delivery_is_final",
+      "lot",
+      """
+        new.id = old.id and new.ingredient_id = old.ingredient_id and new.code = old.code
+          and new.grams = old.grams
+        """,
+    ),
+    db_rules.on_delete("lot_is_kept", "lot", "false"),
   ]
 }

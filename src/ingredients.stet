@@ -16,7 +16,7 @@ pub fn add_routes(edit router: http.Router<access.Bearer>) {
 }
 
 data NewIngredient is Json { name: Name, region: Name, bin: BinCode }
-data Ingredient is Json, Row { id: Id<Ingredients>, name: Text, region: Text, bin: Text }
+pub data Ingredient is Json, Row { id: Id<Ingredients>, name: Text, region: Text, bin: Text }
 
 fn add_ingredient(blender: Blender, edit tx: Tx, new: NewIngredient) -> Created<Ingredient> {
   added = tx.execute_one<Ingredient>("""

@@ -14,6 +14,7 @@ import ./batches
 import ./blends
 import ./database
 import ./ingredients
+import ./lots
 import ./usage
 import ./versions
 
@@ -28,6 +29,7 @@ claim never uses access.save_weights except [batches.start_batch]
 fn add_routes(edit router: http.Router<access.Bearer>) {
   accounts.add_routes(edit router)
   ingredients.add_routes(edit router)
+  lots.add_routes(edit router)
   blends.add_routes(edit router)
   versions.add_routes(edit router)
   batches.add_routes(edit router)

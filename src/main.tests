@@ -607,6 +607,123 @@ test "a trace's pages have every batch that it counts, even one that was slow to
   })
 }
 
+// ## Lots
+
+fn add_lot(client: TestClient, ingredient_id: Int, code: Str, grams: Int) -> Reply {
+  body = json.object().text("code", code).int("grams", grams).finish()
+  client.post("/ingredients/{ingredient_id}/lots", body)
+}
+
+fn hold(client: TestClient, lot_id: Int, held: Bool) -> Reply {
+  client.post("/lots/{lot_id}/hold", json.object().put("held", held).finish())
+}
+
+fn write_off(client: TestClient, lot_id: Int, grams: Int) -> Reply {
+  client.post("/lots/{lot_id}/write-off", json.object().int("grams", grams).finish())
+}
+
+test "blenders add an ingredient's lots, and list them a page at a time" {
+  with_server(() => {
+    (bea, ben) = (set_up_breakfast(), hire("ben", :blender))
+    first = add_lot(bea, 1, "HALMARI-27A", 600)
+    expect first.status() == 201
+    expect first.body
+      == `{"id":1,"ingredient_id":1,"code":"HALMARI-27A","grams":600,`
+        + `"remaining_grams":600,"written_off_grams":0,"held":false}`
+    expect add_lot(bea, 2, "茶".repeat(200), 1_000_000_000).status() == 201
+    same_code = add_lot(bea, 1, "HALMARI-27A", 1)
+
+    page = ben.get("/ingredients/1/lots?limit=1")
+    expect page.json_at("items") == "[{first.body}]"
+    expect ben.get("/ingredients/1/lots?after={page.text_at("next")}").body
+      == `{"items":[` + same_code.body + "]}"
+    expect ben.get("/ingredients/3/lots").body == `{"items":[]}`
+  })
+}
+
+test "a lot is held and released, and can be written off either way" {
+  with_server(() => {
+    bea = set_up_breakfast()
+    (_, other) = (add_lot(bea, 1, "A", 600), add_lot(bea, 1, "B", 600))
+    expect write_off(bea, 1, 100).int_at("remaining_grams") == 500
+    for _ in 0..2 { expect hold(bea, 1, true).json_at("held") == "true" }
+
+    refusal = write_off(bea, 1, 501)
+    expect refusal.status() == 409 and refusal.text_at("code") == "out_of_stock"
+    emptied = write_off(bea, 1, 500)
+    expect emptied.status() == 200
+    expect emptied.body
+      == `{"id":1,"ingredient_id":1,"code":"A","grams":600,`
+        + `"remaining_grams":0,"written_off_grams":600,"held":true}`
+
+    released = hold(bea, 1, false)
+    expect released.status() == 200 and released.body == emptied.body.replace("true", "false")
+    expect bea.get("/ingredients/1/lots").json_at("items") == "[{released.body},{other.body}]"
+  })
+}
+
+test "a malformed lot, hold or write-off gets 400, and an unknown id gets 404" {
+  with_server(() => {
+    bea = set_up_breakfast()
+    lot = add_lot(bea, 1, "A", 600)
+    for code in ["", " ", "A\u{0}", "A".repeat(201)] {
+      expect add_lot(bea, 1, code, 600).status() == 400
+    }
+
+    for grams in ["0", "-1", "1.5", "1000000001", "null"] {
+      expect bea.post("/ingredients/1/lots", `{"code":"B","grams":` + grams + "}").status() == 400
+      expect bea.post("/lots/1/write-off", `{"grams":` + grams + "}").status() == 400
+    }
+
+    for body in [`{}`, `{"held":null}`, `{"held":"true"}`] {
+      expect bea.post("/lots/1/hold", body).status() == 400
+    }
+
+    for reply in [
+      add_lot(bea, 99, "B", 600),
+      bea.get("/ingredients/99/lots"),
+      hold(bea, 2, true),
+      write_off(bea, 2, 1),
+    ] {
+      expect reply.status() == 404
+    }
+
+    expect bea.get("/ingredients/1/lots").json_at("items") == "[{lot.body}]"
+  })
+}
+
+test "only blenders reach lots" {
+  with_server(() => {
+    expect add_lot(set_up_breakfast(), 1, "A", 600).status() == 201
+    for client in [hire("flo", :floor), admin()] {
+      refusal = client.get("/ingredients").body
+      for id in [1, 99] {
+        for reply in [
+          add_lot(client, id, "B", 600),
+          client.get("/ingredients/{id}/lots"),
+          hold(client, id, true),
+          write_off(client, id, 1),
+        ] {
+          expect reply.status() == 403 and reply.body == refusal
+        }
+      }
+    }
+  })
+}
+
+test "the database itself keeps a lot as it was delivered, and within its grams" {
+  with_server(() => {
+    expect add_lot(set_up_breakfast(), 1, "A", 600).status() == 201
+    expect refusal_of("update lot set remaining_grams = -1").contains("lot_is_not_overdrawn")
+    expect refusal_of("update lot set written_off_grams = 1").contains("lot_is_not_overfilled")
+    expect refusal_of("update lot set id = 2").contains("delivery_is_final")
+    expect refusal_of("update lot set ingredient_id = 2").contains("delivery_is_final")
+    expect refusal_of("update lot set code = 'B'").contains("delivery_is_final")
+    expect refusal_of("update lot set grams = 601").contains("delivery_is_final")
+    expect refusal_of("delete from lot").contains("lot_is_kept")
+  })
+}
+
 // ## Lists
 
 table Listing | path: Str                | key: Str {
@@ -1031,14 +1148,19 @@ fn with_breakfast(scene: fn()) {
 fn set_up_floor_staff(name: Str) -> Customer {
   (worker, blender) = (hire(name, :floor), hire("{name} the blender", :blender))
   _ = add_version(blender, add_blend(blender, "{name} blend"), [(1, "100")])
+  lot_id = add_lot(blender, 1, "{name} delivery", 1_000_000).int_at("id")
+  _ = [hold(blender, lot_id, false), write_off(blender, lot_id, 1)]
   for grams in [100, 200] { _ = start_batch(worker, 1, grams) }
   _ = worker.get("/batches?after={worker.get("/batches?limit=1").text_at("next")}")
   Customer {
     people: [worker],
     staff: [blender, admin()],
-    staff_only: ["/accounts/*", "/blends/*", "/ingredients/*"],
+    staff_only: ["/accounts/*", "/blends/*", "/ingredients/*", "/lots/*"],
     refused: [(worker, "/* except /batches/* /healthz")],
-    never_sees: [([worker], "select name from ingredient union select name from blend")],
+    never_sees: [
+      ([worker], "select name from ingredient union select name from blend"),
+      ([worker], "select code from lot"),
+    ],
     never_changes: [([worker], "select * from version"), ([worker], "select * from line")],
   }
 }
