@@ -13,6 +13,7 @@ import server/tables
 import server/verbs
 import ./names { BinCode }
 import ./recipe { Line, OriginClaim, Percent, Recipe, Weight }
+import ./stock { Draw, Need, OpenLot }
 
 // ## Callers
 
@@ -179,7 +180,7 @@ pub fn all_weights(_: Blender) -> sql.Rows<Weights> {
 
 // ## The floor
 // Floor staff are given no table of the vault. These functions are their only ways into it, and
-// none of them reads an ingredient's name.
+// none of them reads an ingredient's name or a lot's code.
 
 pub type Batches {}
 
@@ -196,10 +197,22 @@ Weights is tables.OfParent {
   parent_column = "batch_id"
 }
 
+pub type Draws {}
+
+Draws is tables.OfParent {
+  Parent = Batches
+  name = "draw"
+  parent_column = "batch_id"
+}
+
 pub fn own_batches(staff: FloorStaff) -> sql.Writable<Batches> { Batches.writable(staff.owner) }
 
 fn own_weights(staff: FloorStaff) -> tables.Under<Weights> {
   Weights.under(Batches.as_parents(staff.owner))
+}
+
+fn own_draws(staff: FloorStaff) -> tables.Under<Draws> {
+  Draws.under(Batches.as_parents(staff.owner))
 }
 
 pub data NumberedRecipe { number: Int, recipe: Recipe }
@@ -245,5 +258,49 @@ pub fn steps(staff: FloorStaff, edit tx: Tx, batch_id: Int) -> List<Step> {
     select bin, grams
     from {own_weights(staff).readable()} join {Ingredients.rows()} on ingredient.id = ingredient_id
     where batch_id = {batch_id} order by bin collate "C"
+    """)
+}
+
+data Stocked is Row { id: Int, bin: BinCode }
+data IngredientLot is Row { ingredient_id: Int, lot: OpenLot }
+
+// Returns a need for each of these ingredients that's stocked, in the order of the steps. Writes
+// take turns, so the lots stay as they are until the caller commits.
+pub fn needs(_: FloorStaff, edit tx: Tx, weights: [Weight]) -> List<Need> {
+  grams = Map.of(weights, weight => (weight.ingredient_id, weight.grams))
+  stocked = tx.all<Stocked>("""
+    select id, bin from {Ingredients.rows()}
+    where id = any({grams.keys()})
+      and exists (select 1 from {Lots.rows()} where lot.ingredient_id = ingredient.id)
+    order by bin collate "C"
+    """)
+  if stocked.is_empty() { return [] }
+
+  open_lots = tx.all<IngredientLot>("""
+    select ingredient_id, id, remaining_grams from {Lots.rows()}
+    where ingredient_id = any({grams.keys()}) and not held and remaining_grams > 0 order by id
+    """)
+  var lots = Map<Int, List<OpenLot>>()
+  for each in open_lots { lots.get_or_insert(each.ingredient_id, []).push(each.lot) }
+  stocked.map(each => Need {
+    bin: each.bin,
+    grams: grams[each.id],
+    lots: lots.get(each.id) else [],
+  })
+}
+
+// Records a new batch's draws, and takes them out of their lots.
+pub fn save_draws(staff: FloorStaff, edit tx: Tx, batch_id: Int, draws: [Draw]) {
+  claim before Tx.insert_all<Draws, sql.OneOwner, Draw>(_, _, items, _) { items == draws }
+  claim if succeeds and not draws.is_empty() { Tx.insert_all<Draws, sql.OneOwner, Draw> returned _ }
+
+  if draws.is_empty() { return }
+  _ = tx.insert_all(own_draws(staff).writable().under_parent(batch_id), draws)
+  saved = own_draws(staff).readable()
+  tx.execute("""
+    update {Lots.rows()}
+    set remaining_grams = remaining_grams
+      - (select draw.grams from {saved} where draw.batch_id = {batch_id} and draw.lot_id = lot.id)
+    where id in (select draw.lot_id from {saved} where draw.batch_id = {batch_id})
     """)
 }

@@ -12,7 +12,9 @@ import server/row
 import server/row_ids
 import server/verbs { Verbs }
 import ./access { FloorStaff, NumberedRecipe, Step }
+import ./names { BinCode }
 import ./recipe { BatchGrams, Recipe, TooSmall, Weight }
+import ./stock { Draw, Need, Short }
 
 pub fn add_routes(edit router: http.Router<access.Bearer>) {
   router.change("POST /batches", start_batch)
@@ -84,15 +86,52 @@ fn plan_batch(newest: NumberedRecipe?, size: BatchGrams) -> Plan uses nothing {
   Plan { version_number: version.number, weights }
 }
 
+fn plan_draws(needs: [Need]) -> List<Draw> uses nothing {
+  claim succeeds == (stock.draws_for(needs) returns _)
+  claim if succeeds { result == stock.draws_for(needs).flat_map(each => each) }
+
+  draws = stock.draws_for(needs) catch Short(short) { fail out_of_stock(short.bin) }
+  draws.flat_map(each => each)
+}
+
+// An error's own message is logged, and which bins a blend uses shouldn't be. So the bin is kept
+// beside it, for error_reply.
+fn out_of_stock(bin: BinCode) -> error.Error {
+  refusal = error.conflict("a bin has too little in stock", code: "out_of_stock")
+  error.with_sentence(refusal, `bin {bin} has too little in stock`, [("bin", bin)])
+}
+
+// This is http.json_errors, but it tells the caller which bin is short.
+pub fn error_reply(request: http.Request, refusal: error.Error) -> http.Response {
+  if refusal.code == "out_of_stock" and refusal.sentence() is some((sentence, [(_, bin)])) {
+    body = json.object().text("error", sentence.replace(`{bin}`, bin)).text("code", refusal.code)
+    return http.json(refusal.status, body.finish())
+  }
+
+  http.json_errors(request, refusal)
+}
+
 fn record_batch(staff: FloorStaff, edit tx: Tx, new: NewBatch, plan: Plan) -> Worksheet {
   claim before access.save_weights(_, _, _, weights) { weights == plan.weights }
   claim if succeeds { access.save_weights returned _ }
 
+  // What's drawn is what was chosen for those same weights, and it's drawn once.
+  claim before access.needs(_, _, weights) { weights == plan.weights }
+  claim before plan_draws(needs) { last access.needs returned found and needs == found }
+  claim before access.save_draws(_, _, _, draws) {
+    last plan_draws returned planned and draws == planned
+  }
+
+  claim if succeeds { access.save_draws returned _ }
+  claim access.save_draws.calls.size <= 1
+
+  draws = plan_draws(access.needs(staff, edit tx, plan.weights))
   batch = row.required(tx.execute_one<Batch>("""
     insert into {access.own_batches(staff)} (blend_id, version_number, grams)
     values ({new.blend_id}, {plan.version_number}, {new.grams}) returning *
     """))
   access.save_weights(staff, edit tx, batch.id, plan.weights)
+  access.save_draws(staff, edit tx, batch.id, draws)
   worksheet(staff, edit tx, batch)
 }
 

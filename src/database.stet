@@ -217,5 +217,45 @@ pub Migrations is db.Schema {
         """,
     ),
     db_rules.on_delete("lot_is_kept", "lot", "false"),
+
+    db.step(
+      "create_draw",
+      """
+        create table draw (
+          batch_id bigint not null references batch,
+          lot_id bigint not null references lot,
+          grams bigint not null check (grams >= 1),
+          primary key (batch_id, lot_id));
+        create index draw_by_lot on draw (lot_id, batch_id);
+        create index open_lot_by_ingredient on lot (ingredient_id, id)
+          where not held and remaining_grams > 0
+        """,
+    ),
+
+    // This also stops a build from before there were lots from weighing out stock unrecorded.
+    db_rules.on_insert(
+      "batch_draws_its_weights",
+      "batch",
+      """
+        not exists (
+          select weight.ingredient_id, weight.grams from weight
+          where weight.batch_id = new.id
+            and exists (select 1 from lot where lot.ingredient_id = weight.ingredient_id)
+          except
+          select lot.ingredient_id, sum(draw.grams) from draw join lot on lot.id = draw.lot_id
+          where draw.batch_id = new.id group by lot.ingredient_id)
+        """,
+    ),
+    db_rules.on_insert(
+      "draw_is_of_a_usable_lot",
+      "draw",
+      """
+        exists (
+          select 1 from lot join weight on weight.ingredient_id = lot.ingredient_id
+          where lot.id = new.lot_id and weight.batch_id = new.batch_id and not lot.held)
+        """,
+    ),
+    db_rules.on_update("draw_is_final", "draw", "false"),
+    db_rules.on_delete("draw_is_kept", "draw", "false"),
   ]
 }

@@ -23,8 +23,9 @@ claim before access.newest_recipe(_, _, _) inside batches.start_batch {
   not access.newest_recipe called
 }
 
-// No other route may save weights, since only this one is proved to save what weighing gave it.
+// No other route may save weights or draws, since only this one is proved to save the right ones.
 claim never uses access.save_weights except [batches.start_batch]
+claim never uses access.save_draws except [batches.start_batch]
 
 fn add_routes(edit router: http.Router<access.Bearer>) {
   accounts.add_routes(edit router)
@@ -66,7 +67,7 @@ fn main() {
         port,
         http_config,
         request => access.sign_in(request, admin_token),
-        http.json_errors,
+        batches.error_reply,
         add_routes,
       )
     }

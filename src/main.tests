@@ -724,6 +724,111 @@ test "the database itself keeps a lot as it was delivered, and within its grams"
   })
 }
 
+// ## Drawing on stock
+
+// Returns the grams that remain of every lot, in order of id.
+fn remaining(blender: TestClient) -> List<Int> {
+  var lots = List<(Int, Int)>()
+  for id in ids_in(blender.get("/ingredients"), "id") {
+    page = blender.get("/ingredients/{id}/lots")
+    for at, lot_id in ids_in(page, "id") {
+      lots.push((lot_id, page.int_at("items.{at}.remaining_grams")))
+    }
+  }
+
+  lots.sorted().map(((_, grams)) => grams)
+}
+
+fn is_short(reply: Reply, bin: Str) -> Bool {
+  reply.status() == 409
+    and reply.body
+      == json.object()
+        .text("error", "bin {bin} has too little in stock")
+        .text("code", "out_of_stock")
+        .finish()
+}
+
+// 100 g of the blend takes 25 g of ingredient 1 from C-3, 49 g of 2 from A-1 and 26 g of 3 from
+// B-2.
+test "a batch draws on the oldest lots that aren't held, and has the same steps" {
+  with_server(() => {
+    (bea, flo) = (set_up_breakfast(), hire("flo", :floor))
+    unstocked = start_batch(flo, 1, 100)
+    for (ingredient_id, grams) in [(1, 10), (1, 500), (2, 49), (1, 40), (1, 500)] {
+      expect add_lot(bea, ingredient_id, "A", grams).status() == 201
+    }
+
+    expect hold(bea, 2, true).status() == 200
+    expect start_batch(flo, 1, 100).json_at("steps") == unstocked.json_at("steps")
+    expect remaining(bea) == [0, 500, 0, 25, 500]
+  })
+}
+
+test "a batch that stock can't cover draws nothing, and is told the first short bin" {
+  with_server(() => {
+    (bea, flo) = (set_up_breakfast(), hire("flo", :floor))
+    for (ingredient_id, grams) in [(1, 24), (2, 49), (3, 26)] {
+      expect add_lot(bea, ingredient_id, "A", grams).status() == 201
+    }
+
+    expect is_short(start_batch(flo, 1, 100), "C-3")
+    expect hold(bea, 3, true).status() == 200
+    expect is_short(start_batch(flo, 1, 100), "B-2")
+    expect remaining(bea) == [24, 49, 26]
+
+    // An ingredient whose lots are all empty is still stocked.
+    expect write_off(bea, 2, 49).status() == 200
+    expect is_short(start_batch(flo, 1, 100), "A-1")
+    expect start_batch(flo, 1, 2).body == too_small
+    expect test_db.rows("select id from batch").is_empty()
+  })
+}
+
+test "a retry draws nothing more, even if a reply is lost" {
+  with_server(() => {
+    (bea, flo) = (set_up_breakfast(), hire("flo", :floor).with_header("idempotency-key", "k"))
+    expect add_lot(bea, 2, "A", 49).status() == 201
+    _ = simulate(only: [:lost_reply], () => start_batch(flo, 1, 100))
+    expect start_batch(flo, 1, 100).int_at("id") == flo.get("/batches").int_at("items.0.id")
+    expect remaining(bea) == [0]
+  })
+}
+
+// Records a 100 g batch of blend 1, with these draws, behind the server's back.
+fn forged_draws(lot_ids: [Int], grams: [Int]) -> Text {
+  refusal_of("""
+    with added as (
+      insert into batch (blend_id, version_number, grams, started_by)
+      values (1, 1, 100, 2) returning id),
+    weighed as (
+      insert into weight select id, unnest(array[1, 2, 3]), unnest(array[25, 49, 26]) from added)
+    insert into draw
+    select id, unnest({lot_ids}::bigint[]), unnest({grams}::bigint[]) from added
+    """)
+}
+
+test "the database itself refuses a batch that draws wrongly, or a change to a draw" {
+  with_server(() => {
+    bea = set_up_breakfast()
+    expect add_ingredient(bea, "Sencha", "Uji", "D-4").status() == 201
+    for id in [2, 2, 2, 4] { expect add_lot(bea, id, "A", 100).status() == 201 }
+    expect hold(bea, 3, true).status() == 200
+    for refusal in [
+      forged_batch([1, 2, 3], [25, 49, 26]),  // An older build would save this.
+      forged_draws([1], [48]),
+      forged_draws([1, 2], [49, 1]),
+    ] {
+      expect refusal.contains("batch_draws_its_weights")
+    }
+
+    expect forged_draws([3], [49]).contains("draw_is_of_a_usable_lot")
+    expect forged_draws([1, 4], [49, 1]).contains("draw_is_of_a_usable_lot")
+    expect forged_draws([1, 2], [40, 9]) == "nothing refused it"
+    expect refusal_of("update draw set grams = grams").contains("draw_is_final")
+    expect refusal_of("delete from draw").contains("draw_is_kept")
+  })
+}
+
 // ## Lists
 
 table Listing | path: Str                | key: Str {
