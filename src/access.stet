@@ -178,6 +178,10 @@ pub fn all_weights(_: Blender) -> sql.Rows<Weights> {
   Weights.whole(Batches.whole()).shared().read_only()
 }
 
+pub fn all_draws(_: Blender) -> sql.Rows<Draws> {
+  Draws.whole(Batches.whole()).shared().read_only()
+}
+
 // ## The floor
 // Floor staff are given no table of the vault. These functions are their only ways into it, and
 // none of them reads an ingredient's name or a lot's code.

@@ -694,8 +694,9 @@ test "a malformed lot, hold or write-off gets 400, and an unknown id gets 404" {
 
 test "only blenders reach lots" {
   with_server(() => {
-    expect add_lot(set_up_breakfast(), 1, "A", 600).status() == 201
-    for client in [hire("flo", :floor), admin()] {
+    (bea, flo) = (set_up_breakfast(), hire("flo", :floor))
+    expect add_lot(bea, 1, "A", 600).status() == 201 and start_batch(flo, 1, 100).status() == 201
+    for client in [flo, admin()] {
       refusal = client.get("/ingredients").body
       for id in [1, 99] {
         for reply in [
@@ -703,6 +704,8 @@ test "only blenders reach lots" {
           client.get("/ingredients/{id}/lots"),
           hold(client, id, true),
           write_off(client, id, 1),
+          client.get("/lots/{id}/batches"),
+          client.get("/batches/{id}/lots"),
         ] {
           expect reply.status() == 403 and reply.body == refusal
         }
@@ -826,6 +829,42 @@ test "the database itself refuses a batch that draws wrongly, or a change to a d
     expect forged_draws([1, 2], [40, 9]) == "nothing refused it"
     expect refusal_of("update draw set grams = grams").contains("draw_is_final")
     expect refusal_of("delete from draw").contains("draw_is_kept")
+  })
+}
+
+// ## Where a lot went
+
+test "a lot is traced to just the batches that drew on it, and a batch to its lots" {
+  with_server(() => {
+    (bea, flo, fay) = (set_up_breakfast(), hire("flo", :floor), hire("fay", :floor))
+    _ = start_batch(flo, 1, 100)
+    _ = [
+      add_lot(bea, 2, "UVA-1", 60),
+      add_lot(bea, 1, "GOLD-1", 500),
+      add_lot(bea, 2, "UVA-2", 500),
+    ]
+    expect bea.get("/lots/1/batches").body == `{"batch_count":0,"total_grams":0,"items":[]}`
+    for worker in [flo, fay, flo] { expect start_batch(worker, 1, 100).status() == 201 }
+
+    // Batch 2 had all of its ingredient 2 from this lot, so the two traces show it alike.
+    first = bea.get("/lots/1/batches?limit=1")
+    expect first.json_at("items") == "[{bea.get("/ingredients/2/batches").json_at("items.1")}]"
+    last = bea.get("/lots/1/batches?after={first.text_at("next")}")
+    expect ids_in(last, "batch_id") == [3] and last.int_at("items.0.grams") == 11
+    for page in [first, last] {
+      expect page.int_at("batch_count") == 2 and page.int_at("total_grams") == 60
+    }
+
+    drawn = bea.get("/batches/3/lots?limit=2")
+    expect drawn.json_at("items")
+      == `[{"lot_id":1,"ingredient_id":2,"code":"UVA-1","grams":11},`
+        + `{"lot_id":2,"ingredient_id":1,"code":"GOLD-1","grams":25}]`
+    expect bea.get("/batches/3/lots?after={drawn.text_at("next")}").body
+      == `{"items":[{"lot_id":3,"ingredient_id":2,"code":"UVA-2","grams":38}]}`
+    expect bea.get("/batches/1/lots").body == `{"items":[]}`
+
+    expect bea.get("/lots/4/batches").status() == 404
+    expect bea.get("/batches/5/lots").status() == 404
   })
 }
 
@@ -1260,7 +1299,7 @@ fn set_up_floor_staff(name: Str) -> Customer {
   Customer {
     people: [worker],
     staff: [blender, admin()],
-    staff_only: ["/accounts/*", "/blends/*", "/ingredients/*", "/lots/*"],
+    staff_only: ["/accounts/*", "/blends/*", "/ingredients/*", "/lots/*", "/batches/:id/lots"],
     refused: [(worker, "/* except /batches/* /healthz")],
     never_sees: [
       ([worker], "select name from ingredient union select name from blend"),

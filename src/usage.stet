@@ -1,4 +1,4 @@
-// Tells a blender which batches used an ingredient, across all blends and versions.
+// Tells a blender which batches used an ingredient or a lot, and which lots a batch drew on.
 import error
 import format
 import json { Json }
@@ -11,7 +11,9 @@ import server/verbs { Verbs }
 import ./access { Blender }
 
 pub fn add_routes(edit router: http.Router<access.Bearer>) {
-  router.query("GET /ingredients/:id/batches", show_usage)
+  router.query("GET /ingredients/:id/batches", trace_ingredient)
+  router.query("GET /lots/:id/batches", trace_lot)
+  router.query("GET /batches/:id/lots", list_draws)
 }
 
 data Use is Json, Row {
@@ -29,24 +31,51 @@ data Use is Json, Row {
 data Totals is Json, Row { batch_count: Int, total_grams: Int }
 data Usage is Json { totals: format.Flat<Totals>, page: format.Flat<Page<Use>> }
 
-fn show_usage(blender: Blender, edit tx: Tx, id: Int, paging: owned.Wanted<1000>) -> Usage {
-  _ = error.found(tx.one<Int>("select id from {access.ingredients(blender)} where id = {id}"))
+// How much one batch took of what's being traced.
+data Amount is Row { batch_id: Int, grams: Int }
 
-  weights = access.all_weights(blender)
+fn trace_ingredient(blender: Blender, edit tx: Tx, id: Int, paging: owned.Wanted<1000>) -> Usage {
+  _ = error.found(tx.one<Int>("select id from {access.ingredients(blender)} where id = {id}"))
+  amounts: sql.Rows<Amount> =
+    "select batch_id, grams from {access.all_weights(blender)} where ingredient_id = {id}"
+  usage_of(blender, edit tx, amounts, paging.page())
+}
+
+fn trace_lot(blender: Blender, edit tx: Tx, id: Int, paging: owned.Wanted<1000>) -> Usage {
+  _ = error.found(tx.one<Int>("select id from {access.lots(blender)} where id = {id}"))
+  amounts: sql.Rows<Amount> =
+    "select batch_id, grams from {access.all_draws(blender)} where lot_id = {id}"
+  usage_of(blender, edit tx, amounts, paging.page())
+}
+
+fn usage_of(
+  blender: Blender,
+  edit tx: Tx,
+  amounts: sql.Rows<Amount>,
+  page: db.PageRequest,
+) -> Usage {
   totals = row.required(tx.one<Totals>("""
     select count(*) as batch_count, coalesce(sum(grams), 0)::bigint as total_grams
-    from {weights} where ingredient_id = {id}
+    from {amounts} amount
     """))
   each_use: sql.Rows<Use> = """
     select batch_id, blend_id, blend.name as blend_name, version_number,
-      batch.grams as batch_grams, weight.grams, started_by, started_at
-    from {weights}
+      batch.grams as batch_grams, amount.grams, started_by, started_at
+    from {amounts} amount
       join {access.all_batches(blender)} on batch.id = batch_id
       join {access.blends(blender)} on blend.id = blend_id
-    where ingredient_id = {id}
     """
-  Usage {
-    totals: format.Flat(totals),
-    page: format.Flat(tx.page<Use>(each_use, "batch_id", paging.page())),
-  }
+  Usage { totals: format.Flat(totals), page: format.Flat(tx.page<Use>(each_use, "batch_id", page)) }
+}
+
+data DrawnLot is Json, Row { lot_id: Int, ingredient_id: Int, code: Text, grams: Int }
+
+fn list_draws(blender: Blender, edit tx: Tx, id: Int, paging: owned.Wanted<100>) -> Page<DrawnLot> {
+  _ = error.found(tx.one<Int>("select id from {access.all_batches(blender)} where id = {id}"))
+  drawn: sql.Rows<DrawnLot> = """
+    select lot_id, ingredient_id, code, draw.grams
+    from {access.all_draws(blender)} join {access.lots(blender)} on lot.id = lot_id
+    where batch_id = {id}
+    """
+  tx.page<DrawnLot>(drawn, "lot_id", paging.page())
 }
