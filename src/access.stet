@@ -300,11 +300,26 @@ pub fn save_draws(staff: FloorStaff, edit tx: Tx, batch_id: Int, draws: [Draw]) 
 
   if draws.is_empty() { return }
   _ = tx.insert_all(own_draws(staff).writable().under_parent(batch_id), draws)
-  saved = own_draws(staff).readable()
+  move_stock(staff, edit tx, batch_id, sign: -1)
+}
+
+// Cancels one of the caller's batches, and returns its draws to their lots. This does nothing if
+// the batch is someone else's, or is canceled already.
+pub fn cancel(staff: FloorStaff, edit tx: Tx, batch_id: Int) {
+  canceled = tx.execute_one<Int>("""
+    update {own_batches(staff)} set canceled = true where id = {batch_id} and not canceled
+    returning id
+    """)
+  if canceled is not none { move_stock(staff, edit tx, batch_id, sign: 1) }
+}
+
+// Stock moves by the saved draws, so a lot gets back exactly what it gave.
+fn move_stock(staff: FloorStaff, edit tx: Tx, batch_id: Int, sign: Int) {
+  draws = own_draws(staff).readable()
   tx.execute("""
     update {Lots.rows()}
-    set remaining_grams = remaining_grams
-      - (select draw.grams from {saved} where draw.batch_id = {batch_id} and draw.lot_id = lot.id)
-    where id in (select draw.lot_id from {saved} where draw.batch_id = {batch_id})
+    set remaining_grams = remaining_grams + {sign} * (
+      select draw.grams from {draws} where draw.batch_id = {batch_id} and draw.lot_id = lot.id)
+    where id in (select draw.lot_id from {draws} where draw.batch_id = {batch_id})
     """)
 }

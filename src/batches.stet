@@ -20,6 +20,7 @@ pub fn add_routes(edit router: http.Router<access.Bearer>) {
   router.change("POST /batches", start_batch)
   router.read("GET /batches", list_batches)
   router.query("GET /batches/:id", show_batch)
+  router.change("POST /batches/:id/cancel", cancel_batch)
 }
 
 data NewBatch is Json { blend_id: Int, grams: BatchGrams }
@@ -30,6 +31,7 @@ data Batch is Json, Row {
   version_number: Int,
   grams: Int,
   started_at: Moment,
+  canceled: Bool,
 }
 
 data Worksheet is Json { batch: format.Flat<Batch>, steps: List<Step> }
@@ -143,6 +145,14 @@ fn list_batches(staff: FloorStaff, paging: owned.Wanted<100>) -> Page<Batch> {
 fn show_batch(staff: FloorStaff, edit tx: Tx, id: Int) -> Worksheet {
   batch = error.found(tx.find<Batch>(access.own_batches(staff), id))
   worksheet(staff, edit tx, batch)
+}
+
+// A cancel can't be undone, so a body that asks for anything else is refused.
+data Cancel is Json {}
+
+fn cancel_batch(staff: FloorStaff, edit tx: Tx, id: Int, _: Cancel) -> Worksheet {
+  access.cancel(staff, edit tx, id)
+  show_batch(staff, edit tx, id)
 }
 
 fn worksheet(staff: FloorStaff, edit tx: Tx, batch: Batch) -> Worksheet {

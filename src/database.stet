@@ -257,5 +257,27 @@ pub Migrations is db.Schema {
     ),
     db_rules.on_update("draw_is_final", "draw", "false"),
     db_rules.on_delete("draw_is_kept", "draw", "false"),
+
+    db.step(
+      "add_batch_canceled",
+      "alter table batch add column canceled boolean not null default false",
+    ),
+    db.step(
+      "index_canceled_batches",
+      "create index concurrently if not exists canceled_batch on batch (id) where canceled",
+    ),
+
+    // This takes over from batch_is_final.
+    db_rules.on_update(
+      "batch_is_final_but_for_a_cancel",
+      "batch",
+      """
+        new.canceled and not old.canceled
+          and new.id = old.id and new.blend_id = old.blend_id
+          and new.version_number = old.version_number and new.grams = old.grams
+          and new.started_by = old.started_by and new.started_at = old.started_at
+        """,
+    ),
+    db_rules.drop("batch_is_final"),
   ]
 }

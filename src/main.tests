@@ -365,7 +365,8 @@ test "a batch's steps are bins and whole grams, which honor the claim" {
     batch = start_batch(flo, 1, 100)
     expect batch.status() == 201
     expect batch.body.replace(batch.text_at("started_at"), "NOW")
-      == `{"id":1,"blend_id":1,"version_number":1,"grams":100,"started_at":"NOW","steps":[`
+      == `{"id":1,"blend_id":1,"version_number":1,"grams":100,"started_at":"NOW",`
+        + `"canceled":false,"steps":[`
         + `{"bin":"A-1","grams":49},{"bin":"B-2","grams":26},{"bin":"C-3","grams":25}]}`
     expect flo.get("/batches/1").body == batch.body
   })
@@ -865,6 +866,69 @@ test "a lot is traced to just the batches that drew on it, and a batch to its lo
 
     expect bea.get("/lots/4/batches").status() == 404
     expect bea.get("/batches/5/lots").status() == 404
+  })
+}
+
+// ## Canceling a batch
+
+fn cancel(client: TestClient, batch_id: Int) -> Reply {
+  client.post("/batches/{batch_id}/cancel", `{}`)
+}
+
+fn as_canceled(body: Str) -> Text { body.replace(`"canceled":false`, `"canceled":true`) }
+
+test "a cancel returns each gram to its own lot, once, and the traces keep the batch" {
+  with_server(() => {
+    (bea, flo) = (set_up_breakfast(), hire("flo", :floor))
+    _ = [add_lot(bea, 2, "A", 30), add_lot(bea, 2, "B", 100)]
+    (first, second) = (start_batch(flo, 1, 100), start_batch(flo, 1, 100))
+    drawn = [bea.get("/batches/1/lots").body, bea.get("/batches/2/lots").body]
+    expect hold(bea, 1, true).status() == 200 and remaining(bea) == [0, 32]
+
+    for _ in 0..2 {
+      reply = cancel(flo, 1)
+      expect reply.status() == 200 and reply.body == as_canceled(first.body)
+      expect remaining(bea) == [30, 51]
+    }
+
+    expect flo.get("/batches/1").body == as_canceled(first.body)
+    expect flo.get("/batches/2").body == second.body
+    expect flo.get("/batches").json_at("items.1.canceled") == "true"
+    expect [bea.get("/batches/1/lots").body, bea.get("/batches/2/lots").body] == drawn
+    for (path, canceled_grams) in [("/lots/2/batches", 19), ("/ingredients/2/batches", 49)] {
+      found = bea.get(path)
+      expect found.int_at("batch_count") == 2 and found.int_at("total_grams") == 49
+      expect found.int_at("items.0.grams") == canceled_grams
+      expect found.json_at("items.0.canceled") == "true"
+      expect found.json_at("items.1.canceled") == "false"
+    }
+  })
+}
+
+test "only whoever started a batch cancels it, and only all of it" {
+  with_server(() => {
+    (bea, flo, fay) = (set_up_breakfast(), hire("flo", :floor), hire("fay", :floor))
+    _ = add_lot(bea, 2, "A", 100)
+    batch = start_batch(flo, 1, 100)
+    expect cancel(fay, 1).status() == 404 and cancel(fay, 1).body == cancel(fay, 2).body
+    for client in [bea, admin()] { expect cancel(client, 1).status() == 403 }
+    for body in [`{"canceled":false}`, `{"grams":10}`] {
+      expect flo.post("/batches/1/cancel", body).status() == 400
+    }
+
+    expect flo.get("/batches/1").body == batch.body and remaining(bea) == [51]
+  })
+}
+
+test "the database itself lets a batch be canceled, and change in no other way" {
+  with_server(() => {
+    (_, flo) = (set_up_breakfast(), hire("flo", :floor))
+    expect start_batch(flo, 1, 100).status() == 201
+    expect refusal_of("update batch set canceled = true, started_by = 1").contains("batch_is_final")
+    expect refusal_of("update batch set canceled = true, started_at = 'epoch'")
+      .contains("batch_is_final")
+    expect cancel(flo, 1).status() == 200
+    expect refusal_of("update batch set canceled = false").contains("batch_is_final")
   })
 }
 
@@ -1444,6 +1508,7 @@ test "the floor is told just the model's bins and grams, and a trace finds those
           .int("version_number", number)
           .int("grams", size)
           .text("started_at", reply.text_at("started_at"))
+          .put("canceled", false)
           .finish()
         expect reply.status() == 201 and reply.body == with_steps(body, amounts)
         batches.push(ModelBatch { id, worker, body, amounts })

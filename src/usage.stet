@@ -25,9 +25,10 @@ data Use is Json, Row {
   grams: Int,
   started_by: Int,
   started_at: Moment,
+  canceled: Bool,
 }
 
-// The totals cover every page.
+// The totals cover every page. A canceled batch is counted, but its grams aren't.
 data Totals is Json, Row { batch_count: Int, total_grams: Int }
 data Usage is Json { totals: format.Flat<Totals>, page: format.Flat<Page<Use>> }
 
@@ -54,15 +55,19 @@ fn usage_of(
   amounts: sql.Rows<Amount>,
   page: db.PageRequest,
 ) -> Usage {
+  batches = access.all_batches(blender)
+
+  // Only the canceled batches are joined, since they're few and have an index.
   totals = row.required(tx.one<Totals>("""
-    select count(*) as batch_count, coalesce(sum(grams), 0)::bigint as total_grams
-    from {amounts} amount
+    select count(*) as batch_count,
+      coalesce(sum(amount.grams) filter (where batch.id is null), 0)::bigint as total_grams
+    from {amounts} amount left join {batches} on batch.id = batch_id and canceled
     """))
   each_use: sql.Rows<Use> = """
     select batch_id, blend_id, blend.name as blend_name, version_number,
-      batch.grams as batch_grams, amount.grams, started_by, started_at
+      batch.grams as batch_grams, amount.grams, started_by, started_at, canceled
     from {amounts} amount
-      join {access.all_batches(blender)} on batch.id = batch_id
+      join {batches} on batch.id = batch_id
       join {access.blends(blender)} on blend.id = blend_id
     """
   Usage { totals: format.Flat(totals), page: format.Flat(tx.page<Use>(each_use, "batch_id", page)) }
