@@ -932,6 +932,126 @@ test "the database itself lets a batch be canceled, and change in no other way" 
   })
 }
 
+// ## Stock from start to end
+
+// Says what a batch drew, as in "96 g of lot 1, 30 g of lot 2".
+fn draws_of(blender: TestClient, batch_id: Int) -> Text {
+  page = blender.get("/batches/{batch_id}/lots")
+  (lot_ids, grams) = (ids_in(page, "lot_id"), ids_in(page, "grams"))
+  List.filled_by(grams.size, at => "{grams[at]} g of lot {lot_ids[at]}").join(", ")
+}
+
+fn totals_in(found: Reply) -> (Int, Int) {
+  (found.int_at("batch_count"), found.int_at("total_grams"))
+}
+
+test "deliveries are drawn on, held, returned to and written off" {
+  with_server(() => {
+    (bea, flo, fay) = (hire("bea", :blender), hire("flo", :floor), hire("fay", :floor))
+    _ = add_ingredient(bea, "Halmari Gold", "Assam", "C-3")
+    _ = add_ingredient(bea, "Uva Highlands", "Ceylon", "A-1")
+    _ = add_version(bea, add_blend(bea, "Breakfast"), [(1, "50.4"), (2, "49.6")], ("Assam", "50.4"))
+
+    // A batch from before the first lot isn't charged to it.
+    first = start_batch(flo, 1, 100)
+    expect first.json_at("steps") == `[{"bin":"A-1","grams":49},{"bin":"C-3","grams":51}]`
+    expect first.json_at("canceled") == "false"
+    _ = [add_lot(bea, 1, "HALMARI-27A", 600), add_lot(bea, 1, "HALMARI-27B", 1000)]
+    expect bea.get("/ingredients/1/lots").json_at("items")
+      == `[{"id":1,"ingredient_id":1,"code":"HALMARI-27A","grams":600,`
+        + `"remaining_grams":600,"written_off_grams":0,"held":false},`
+        + `{"id":2,"ingredient_id":1,"code":"HALMARI-27B","grams":1000,`
+        + `"remaining_grams":1000,"written_off_grams":0,"held":false}]`
+    expect bea.get("/lots/1/batches").body == `{"batch_count":0,"total_grams":0,"items":[]}`
+
+    // Batch 3 spans two lots.
+    expect grams_in(start_batch(flo, 1, 1000)) == [496, 504]
+    third = start_batch(fay, 1, 250)
+    expect grams_in(third) == [124, 126] and remaining(bea) == [0, 970]
+    var found = bea.get("/lots/1/batches")
+    expect ids_in(found, "batch_id") == [2, 3] and ids_in(found, "grams") == [504, 96]
+    expect totals_in(found) == (2, 600)
+    expect draws_of(bea, 3) == "96 g of lot 1, 30 g of lot 2" and draws_of(bea, 1) == ""
+    found = bea.get("/ingredients/1/batches")
+    expect ids_in(found, "grams") == [51, 504, 126] and totals_in(found) == (3, 681)
+
+    // Both bins are short of 2,000 g.
+    _ = add_lot(bea, 2, "UVA-1", 100)
+    for grams in [2000, 250] { expect is_short(start_batch(flo, 1, grams), "A-1") }
+    tiny = start_batch(flo, 1, 1)
+    expect tiny.status() == 422 and tiny.body == too_small
+    expect remaining(bea) == [0, 970, 100] and ids_in(flo.get("/batches"), "id") == [2, 1]
+
+    // A held lot is passed over.
+    _ = hold(bea, 2, true)
+    expect is_short(start_batch(flo, 1, 100), "C-3")
+    _ = add_lot(bea, 1, "HALMARI-28A", 60)
+    expect start_batch(flo, 1, 100).int_at("id") == 4
+    expect draws_of(bea, 4) == "49 g of lot 3, 51 g of lot 4" and remaining(bea) == [0, 970, 51, 9]
+
+    // It still takes back a canceled batch's grams.
+    expect cancel(flo, 3).status() == 404
+    for _ in 0..2 {
+      reply = cancel(fay, 3)
+      expect reply.status() == 200 and reply.body == as_canceled(third.body)
+      expect remaining(bea) == [96, 1000, 51, 9]
+    }
+
+    expect bea.get("/ingredients/1/lots").json_at("items.1.held") == "true"
+    found = bea.get("/lots/1/batches")
+    expect ids_in(found, "grams") == [504, 96] and found.json_at("items.1.canceled") == "true"
+    expect totals_in(found) == (2, 504)
+    expect totals_in(bea.get("/ingredients/1/batches")) == (4, 606)
+    expect draws_of(bea, 3) == "96 g of lot 1, 30 g of lot 2"
+
+    // What came back to the oldest lot is drawn first.
+    expect draws_of(bea, start_batch(flo, 1, 100).int_at("id")) == "51 g of lot 1, 49 g of lot 3"
+    too_much = write_off(bea, 2, 1001)
+    expect too_much.status() == 409 and too_much.text_at("code") == "out_of_stock"
+    expect write_off(bea, 2, 1000).body
+      == `{"id":2,"ingredient_id":1,"code":"HALMARI-27B","grams":1000,`
+        + `"remaining_grams":0,"written_off_grams":1000,"held":true}`
+    expect remaining(bea) == [45, 0, 2, 9]
+
+    // There's enough for just one of two batches.
+    _ = [hold(bea, 2, false), add_lot(bea, 2, "UVA-2", 1000)]
+    staff = [flo.with_header("idempotency-key", "a"), fay.with_header("idempotency-key", "b")]
+    replies = tasks.map_index(2, i => start_batch(staff[i], 1, 100))
+    winner = if replies[0].status() == 201 { 0 } else { 1 }
+    expect replies[winner].status() == 201 and is_short(replies[1 - winner], "C-3")
+    expect draws_of(bea, replies[winner].int_at("id"))
+      == "45 g of lot 1, 2 g of lot 3, 6 g of lot 4, 47 g of lot 5"
+    expect start_batch(staff[winner], 1, 100).body == replies[winner].body
+    expect remaining(bea) == [0, 0, 0, 3, 953]
+  })
+}
+
+test "a database from before there were lots keeps its batches, which can be canceled" {
+  old_rows: Sql = """
+    insert into account (name, role, token_hash)
+    values ('flo', 'floor', sha256('an old token, of the account 2'));
+    insert into ingredient (name, region, bin) values ('Halmari Gold', 'assam', 'C-3');
+    insert into blend (name) values ('Plain');
+    with added as (insert into version (blend_id, number, created_by) values (1, 1, 1) returning id)
+    insert into line select id, 1, 100 from added;
+    with added as (
+      insert into batch (blend_id, version_number, grams, started_by) values (1, 1, 70, 2) returning id)
+    insert into weight select id, 1, 70 from added
+    """
+  test_db.run(main, database.Migrations.steps[..27], inserts: [old_rows], () => {
+    (bea, flo) = (hire("bea", :blender), old_token(2))
+    batch = flo.get("/batches/1")
+    expect batch.json_at("steps") == `[{"bin":"C-3","grams":70}]`
+    expect batch.json_at("canceled") == "false"
+    expect grams_in(start_batch(flo, 1, 1_000_000_000)) == [1_000_000_000]
+
+    // It drew on no lot, so it returns nothing to one.
+    _ = [add_lot(bea, 1, "A", 500), start_batch(flo, 1, 100)]
+    expect cancel(flo, 1).body == as_canceled(batch.body)
+    expect remaining(bea) == [400] and draws_of(bea, 1) == ""
+  })
+}
+
 // ## Lists
 
 table Listing | path: Str                | key: Str {
