@@ -1678,3 +1678,163 @@ fn expect_trace(blender: TestClient, ingredient_id: Int, batches: [ModelBatch]) 
 
   expect found == expected
 }
+
+// ## Stock against a plain model
+// The model is written from NOTES.md. It keeps no balance, and draws one gram at a time.
+
+data ModelLot { tea: Int, grams: Int, written_off: Int = 0, held: Bool = false }
+
+// `sources` has a lot's id for each gram that was drawn.
+data Drawing { worker: Int, amounts: List<Amount>, sources: List<Int>, canceled: Bool = false }
+data Stockroom { lots: List<ModelLot> = [], batches: List<Drawing> = [] }
+
+fn Stockroom.left_in(self, lot_id: Int) -> Int {
+  lot = @lots[lot_id - 1]
+  live = @batches.filter(batch => not batch.canceled)
+  lot.grams - lot.written_off - live.sum(batch => batch.sources.count(id => id == lot_id))
+}
+
+// Returns the bin that's short, if the batch is refused.
+fn Stockroom.start(edit self, worker: Int, amounts: [Amount]) -> Text? {
+  var sources = List<Int>(), left = List.filled_by(@lots.size, at => @left_in(at + 1))
+  for amount in amounts.sorted_by(each => teas[each.id - 1].2[..]) {
+    if not @lots.any(lot => lot.tea == amount.id) { continue }
+    usable = List
+      .filled_by(@lots.size, at => at)
+      .filter(at => @lots[at].tea == amount.id and not @lots[at].held)
+    for _ in 0..amount.grams {
+      at = usable.first_where(each => left[each] > 0) else return teas[amount.id - 1].2
+      left[at] -= 1
+      sources.push(at + 1)
+    }
+  }
+
+  @batches.push(Drawing { worker, amounts, sources })
+  none
+}
+
+type Tea = Int where 1 <= it <= 3
+type Worker = Int where 0 <= it <= 1
+type FewGrams = Int where 1 <= it <= 60
+
+// A turn picks one of the lots or batches that there are by then.
+type Chore =
+  | deliver(Tea, FewGrams)
+  | hold(Turn, Bool)
+  | write_off(Turn, FewGrams)
+  | cancel(Worker, Turn)
+
+// Two chores, and then a batch.
+data Shift { chores: [Chore; 2], worker: Worker, size: FewGrams }
+
+fn Stockroom.do_chore(edit self, chore: Chore, blender: TestClient, workers: [TestClient]) {
+  match chore {
+    :deliver(tea, grams) => {
+      @lots.push(ModelLot { tea, grams })
+      expect add_lot(blender, tea, "A", grams).int_at("id") == @lots.size
+    }
+    :hold(turn, held) => {
+      id = turn % @lots.size + 1
+      @lots[id - 1].held = held
+      expect hold(blender, id, held).status() == 200
+    }
+    :write_off(turn, grams) => {
+      id = turn % @lots.size + 1
+      is_there = grams <= @left_in(id)
+      if is_there { @lots[id - 1].written_off += grams }
+      expect write_off(blender, id, grams).status() == if is_there { 200 } else { 409 }
+    }
+    :cancel(worker, turn) => {
+      id = turn % (@batches.size + 1) + 1
+      is_own = id <= @batches.size and @batches[id - 1].worker == worker
+      if is_own { @batches[id - 1].canceled = true }
+      expect cancel(workers[worker], id).status() == if is_own { 200 } else { 404 }
+    }
+  }
+}
+
+test "lots, draws and traces follow the model, and every gram is accounted for" (
+  first_lots: [(Tea, FewGrams); 3],
+  shifts: [Shift; 10],
+) {
+  set_time_limit(5m)
+  with_server(() => {
+    (bea, workers) = (hire("bea", :blender), [hire("flo", :floor), hire("fay", :floor)])
+    for (name, region, bin) in teas[..3] { _ = add_ingredient(bea, name, region, bin) }
+    _ = add_version(bea, add_blend(bea, "Breakfast"), [(1, "20"), (2, "30"), (3, "50")])
+    shares = [
+      Share { id: 1, units: 200_000 },
+      Share { id: 2, units: 300_000 },
+      Share { id: 3, units: 500_000 },
+    ]
+
+    var room = Stockroom {}
+    for (tea, grams) in first_lots { room.do_chore(:deliver(tea, grams), bea, workers) }
+    for shift in shifts {
+      for chore in shift.chores { room.do_chore(chore, bea, workers) }
+      reply = start_batch(workers[shift.worker], 1, shift.size)
+      amounts = model_amounts(shares, 0, shift.size) else {
+        expect reply.body == too_small
+        continue
+      }
+
+      if room.start(shift.worker, amounts) is some(bin) {
+        expect is_short(reply, bin)
+      } else {
+        expect reply.int_at("id") == room.batches.size
+        expect reply.json_at("steps") == model_steps(amounts)
+      }
+    }
+
+    room.expect_shown(bea)
+    expect_every_gram(bea)
+  })
+}
+
+fn Stockroom.expect_shown(self, blender: TestClient) {
+  lot_ids = List.filled_by(@lots.size, at => at + 1)
+  expect remaining(blender) == lot_ids.map(id => @left_in(id))
+  for at, batch in @batches {
+    expect draws_of(blender, at + 1)
+      == lot_ids
+        .filter(id => batch.sources.has(id))
+        .map(id => "{batch.sources.count(each => each == id)} g of lot {id}")
+        .join(", ")
+  }
+
+  for id in lot_ids {
+    @expect_traced(
+      blender.get("/lots/{id}/batches"),
+      batch => batch.sources.count(each => each == id),
+    )
+  }
+
+  for tea in 1..=3 {
+    @expect_traced(
+      blender.get("/ingredients/{tea}/batches"),
+      batch => batch.amounts.filter(each => each.id == tea).sum(each => each.grams),
+    )
+  }
+}
+
+fn Stockroom.expect_traced(self, found: Reply, grams_of: fn(Drawing) -> Int) {
+  ids = List.filled_by(@batches.size, at => at + 1).filter(id => grams_of(@batches[id - 1]) > 0)
+  expect ids_in(found, "batch_id") == ids
+  for at, id in ids {
+    expect found.int_at("items.{at}.grams") == grams_of(@batches[id - 1])
+    expect found.json_at("items.{at}.canceled") == "{@batches[id - 1].canceled}"
+  }
+
+  expect totals_in(found) == (ids.size, @batches.filter(batch => not batch.canceled).sum(grams_of))
+}
+
+// This asks only what the server itself says, so it needs no model.
+fn expect_every_gram(blender: TestClient) {
+  for id in ids_in(blender.get("/ingredients"), "id") {
+    for lot in json.parse(blender.get("/ingredients/{id}/lots").body).at("items").items() {
+      (left, lost) = (lot.at("remaining_grams").int(), lot.at("written_off_grams").int())
+      used = blender.get("/lots/{lot.at("id").int()}/batches").int_at("total_grams")
+      expect left >= 0 and lot.at("grams").int() == left + lost + used
+    }
+  }
+}
