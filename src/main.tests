@@ -932,6 +932,66 @@ test "the database itself lets a batch be canceled, and change in no other way" 
   })
 }
 
+// ## Stock and simultaneous requests
+
+// What races with a batch that needs 49 g, when 60 g remain of the only lot.
+type Rival = batch | write_off | hold | first_lot
+
+// This runs many times, and holds up a different one of the server's calls each time.
+test "a batch and a rival for its stock go one after the other" {
+  set_time_limit(5m)
+  rival = each(Rival.all)
+  with_server(() => {
+    (bea, flo, fay) = (set_up_breakfast(), hire("flo", :floor), hire("fay", :floor))
+    _ = add_lot(bea, 2, "A", 60)
+    (batch, (other, drawn_by_then)) = simulate(
+      only: [:slow],
+      () => tasks.all(
+        () => with_retry(() => start_batch(flo, 1, 100)),
+        () => after(100ms, () => {
+          reply = with_retry(() => match rival {
+            :batch => start_batch(fay, 1, 100)
+            :write_off => write_off(bea, 1, 49)
+            :hold => hold(bea, 1, true)
+            :first_lot => add_lot(bea, 1, "B", 1)
+          })
+
+          (reply, test_db.rows("select * from draw"))
+        }),
+      ),
+    )
+
+    // The batch starts if it was first, and is short if it was second.
+    expect test_db.rows("select * from draw") == drawn_by_then
+    expect batch.status() == 201 or is_short(batch, if rival is :first_lot { "C-3" } else { "A-1" })
+    if rival is :batch | :write_off {
+      expect (other.status() == 409) == (batch.status() == 201) and remaining(bea) == [11]
+    }
+
+    expect_every_gram(bea)
+  })
+}
+
+test "two cancels at once return a batch's grams once, while another batch draws" {
+  set_time_limit(5m)
+  with_server(() => {
+    (bea, flo, fay) = (set_up_breakfast(), hire("flo", :floor), hire("fay", :floor))
+    _ = [add_lot(bea, 2, "A", 30), add_lot(bea, 2, "B", 100), start_batch(flo, 1, 100)]
+    (first, second, batch) = simulate(
+      only: [:slow],
+      () => tasks.all(
+        () => with_retry(() => cancel(flo, 1)),
+        () => after(100ms, () => with_retry(() => cancel(flo, 1))),
+        () => after(100ms, () => with_retry(() => start_batch(fay, 1, 100))),
+      ),
+    )
+
+    expect first.status() == 200 and second.body == first.body and batch.status() == 201
+    expect remaining(bea) == [0, 81] or remaining(bea) == [30, 51]
+    expect_every_gram(bea)
+  })
+}
+
 // ## Stock from start to end
 
 // Says what a batch drew, as in "96 g of lot 1, 30 g of lot 2".
@@ -1216,18 +1276,25 @@ table Write  | role: Role | status: Int | path: Str              | body: Str {
   blend      | :blender   | 201         | "/blends"              | `{"name":"Afternoon"}`
   version    | :blender   | 201         | "/blends/1/versions"   | `{"lines":[{"ingredient_id":1,"percent":100}]}`
   batch      | :floor     | 201         | "/batches"             | `{"blend_id":1,"grams":100}`
+  lot        | :blender   | 201         | "/ingredients/1/lots"  | `{"code":"A","grams":100}`
+  hold       | :blender   | 200         | "/lots/1/hold"         | `{"held":true}`
+  write_off  | :blender   | 200         | "/lots/1/write-off"    | `{"grams":1}`
+  cancel     | :floor     | 200         | "/batches/1/cancel"    | `{}`
 }
 
 fn stored_rows() -> List<List<Text?>> {
   test_db.rows("""
     select account::text from account union all select ingredient::text from ingredient
     union all select blend::text from blend union all select version::text from version
-    union all select batch::text from batch order by 1
+    union all select batch::text from batch union all select lot::text from lot order by 1
     """)
 }
 
 // The write is held up by its own body, and then by each of the server's calls in turn.
 fn Write.race(self, leaver: TestClient, end_token: fn()) -> Reply {
+  if self is :hold | :write_off { _ = add_lot(leaver, 1, "A", 100) }
+  if self is :cancel { _ = start_batch(leaver, 1, 100) }
+
   slow_leaver = leaver.with_slow_body(each(0s, 1s))
   (reply, rows_then) = simulate(
     only: [:slow],
@@ -1463,6 +1530,22 @@ test "floor staff learn nothing of a recipe but the grams, even from an error" {
     expect start_batch(flo, 1, 1).status() == 422
     expect start_batch(flo, 1, 0).status() == 400
     expect start_batch(flo, 2, 100).status() == 404
+  })
+}
+
+test "floor staff learn nothing of a lot's code, even from an error" {
+  set_time_limit(5m)
+  two_worlds.run(with_server, worlds => {
+    (bea, flo) = (set_up_breakfast(), hire("flo", :floor))
+    _ = worlds.secretly_either(
+      owner: bea,
+      outsiders: [flo, anonymous()],
+      () => add_lot(bea, 1, "HALMARI-27A", 500),
+      () => add_lot(bea, 1, "Dikom, second flush", 500),
+    )
+    expect start_batch(flo, 1, 100).status() == 201
+    expect start_batch(flo, 1, 10_000).status() == 409
+    expect cancel(flo, 1).status() == 200
   })
 }
 
