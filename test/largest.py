@@ -1,7 +1,7 @@
 #!/usr/bin/env python3
 """Runs two copies of the built server on one database. Sends them the largest recipe and batch,
-and then many writes at once, and checks every reply with exact arithmetic. Last, shuts out an
-admin who is adding admins as fast as she can."""
+and then many writes at once, and checks every reply with exact arithmetic. Does the same once the
+ingredients are stocked. Last, shuts out an admin who is adding admins as fast as she can."""
 import json
 import os
 import random
@@ -9,6 +9,7 @@ import subprocess
 import time
 import urllib.error
 import urllib.request
+from collections import Counter
 from concurrent.futures import ThreadPoolExecutor
 
 ADMIN = "an admin token for this script"
@@ -33,6 +34,15 @@ def call(token, path, body=None, status=200):
     got, reply = send(token, path, body)
     assert got == status, (path, got, reply)
     return reply
+
+
+def every_item(token, path):
+    page = call(token, path)
+    items = page["items"]
+    while "next" in page:
+        page = call(token, f"{path}?after={page['next']}")
+        items += page["items"]
+    return items
 
 
 def wait_until_up(port):
@@ -134,6 +144,84 @@ def run():
         assert found == expected
 
 
+def keep_stock():
+    rng = random.Random(2)
+    blender, floor = hire("blender"), hire("floor")
+    blend = call(blender, "/blends", {"name": "Stocked"}, 201)["id"]
+
+    def add_lot(n, grams):
+        return call(blender, f"/ingredients/{n}/lots", {"code": "茶" * 200, "grams": grams}, 201)["id"]
+
+    def checked_draws(batch, shares):
+        draws, drawn = every_item(blender, f"/batches/{batch['id']}/lots"), Counter()
+        for draw in draws:
+            drawn[draw["ingredient_id"]] += draw["grams"]
+        assert drawn == checked_weights(batch, shares, batch["grams"])
+        return draws
+
+    # Each ingredient of the largest batch empties two lots, and goes on to the largest lot.
+    shares = random_shares(rng, 500)
+    call(blender, f"/blends/{blend}/versions", version_body(shares), 201)
+    largest = {n: [add_lot(n, grams) for grams in [1, 2, 1_000_000_000]][-1] for n in shares}
+    began = time.time()
+    batch = call(floor, "/batches", {"blend_id": blend, "grams": 1_000_000_000}, 201)
+    assert call(floor, f"/batches/{batch['id']}/cancel", {}) == {**batch, "canceled": True}
+    print(f"drawing on 1,500 lots, and canceling: {time.time() - began:.2f} s")
+    assert len(checked_draws(batch, shares)) == 1500
+    for n in shares:
+        lots = every_item(blender, f"/ingredients/{n}/lots")
+        assert [lot["remaining_grams"] for lot in lots] == [1, 2, 1_000_000_000]
+
+    # Three bins now run short again and again.
+    shares = {1: 200_000, 2: 300_000, 3: 500_000}
+    call(blender, f"/blends/{blend}/versions", version_body(shares), 201)
+    for n in shares:
+        call(blender, f"/lots/{largest[n]}/write-off", {"grams": 1_000_000_000})
+    lot_ids = [add_lot(n, 500) for n in shares]
+    batches, canceled, written_off, refusals = [batch], {batch["id"]}, [], []
+
+    def try_to(token, path, body, status):
+        got, reply = send(token, path, body)
+        if got == status:
+            return reply
+        assert (got, reply["code"]) == (409, "out_of_stock"), (path, got, reply)
+        refusals.append(path)
+
+    def act(turn):
+        lot_id, grams = rng.choice(lot_ids[-6:]), rng.randrange(10, 200)
+        if turn % 10 < 5:
+            if started := try_to(floor, "/batches", {"blend_id": blend, "grams": grams}, 201):
+                batches.append(started)
+        elif turn % 10 < 7:
+            id = batches[-1]["id"]
+            assert call(floor, f"/batches/{id}/cancel", {})["canceled"]
+            canceled.add(id)
+        elif turn % 10 == 7:
+            lot_ids.append(add_lot(turn % 3 + 1, 2 * grams))
+        elif turn % 10 == 8:
+            call(blender, f"/lots/{lot_id}/hold", {"held": grams % 3 == 0})
+        elif try_to(blender, f"/lots/{lot_id}/write-off", {"grams": grams}, 200):
+            written_off.append((lot_id, grams))
+
+    began = time.time()
+    with ThreadPoolExecutor(16) as pool:
+        list(pool.map(act, range(1200)))
+    print(f"1,200 writes to stock, {len(refusals)} of them refused: {time.time() - began:.2f} s")
+    assert "/batches" in refusals and len(batches) > 20
+
+    used = Counter()
+    for batch in batches[1:]:
+        for draw in checked_draws(batch, shares):
+            used[draw["lot_id"]] += 0 if batch["id"] in canceled else draw["grams"]
+    for n in shares:
+        for lot in every_item(blender, f"/ingredients/{n}/lots"):
+            id, left, lost = lot["id"], lot["remaining_grams"], lot["written_off_grams"]
+            assert call(blender, f"/lots/{id}/batches")["total_grams"] == used[id]
+            assert left >= 0 and lot["grams"] == left + lost + used[id]
+            if id in lot_ids:
+                assert lost == sum(grams for each, grams in written_off if each == id)
+
+
 def shut_out_a_busy_admin():
     ann = call(ADMIN, "/accounts", {"name": "Ann", "role": "admin"}, 201)["id"]
     tokens = {ann: call(ADMIN, f"/accounts/{ann}/token", {}, 201)["token"]}
@@ -161,11 +249,7 @@ def shut_out_a_busy_admin():
     assert ended == sorted(tokens)
     for token in tokens.values():
         call(token, "/accounts", status=401)
-    page = call(ADMIN, "/accounts")
-    listed = page["items"]
-    while "next" in page:
-        page = call(ADMIN, f"/accounts?after={page['next']}")
-        listed += page["items"]
+    listed = every_item(ADMIN, "/accounts")
     assert set(ended) <= {account["id"] for account in listed}
     assert [account["id"] for account in listed if account["has_token"]] == list(range(1, ann))
 
@@ -179,6 +263,7 @@ try:
     for port in PORTS:
         wait_until_up(port)
     run()
+    keep_stock()
     shut_out_a_busy_admin()
 finally:
     for server in servers:
