@@ -1,6 +1,6 @@
 # Blend Recipe Vault
 
-An HTTP service on Postgres that keeps versioned secret tea blend recipes, and gives floor staff only the weighing steps for their batch.
+An HTTP service on Postgres that keeps versioned secret tea blend recipes, and gives floor staff only the weighing steps for their batch. It also tracks each delivery, so that one can be recalled.
 
 ## Running it
 Build it with `stet build`, which writes tmp/main. It needs Postgres 14 or later, and creates its own tables.
@@ -38,16 +38,47 @@ api "$BEA" /ingredients/1/batches                    # 51 g in all, in one batch
 | admin | `POST /accounts/:id/shut-out` | Ends the account's token and every token that comes from it, and lists their accounts in `ended`. Account 1 gets 409 |
 | blender | `POST`, `GET /ingredients` | Adds or lists ingredients |
 | blender | `GET /ingredients/:id/batches` | Lists the batches that used it, with the grams in each and in all |
+| blender | `POST`, `GET /ingredients/:id/lots` | Adds a delivery, called a lot, with its `code` and `grams`, or lists them |
+| blender | `POST /lots/:id/hold` | Sets `held`. No batch draws on a lot while it's held |
+| blender | `POST /lots/:id/write-off` | Takes `grams` out of a lot, for tea that's spilled or sent back |
+| blender | `GET /lots/:id/batches` | Lists the batches that drew on it, with the grams in each and in all |
+| blender | `GET /batches/:id/lots` | Lists what any batch drew from each lot |
 | blender | `POST`, `GET /blends` | Adds or lists blends |
 | blender | `POST`, `GET /blends/:id/versions` | Adds or lists versions. `origin_claim` is optional |
 | blender | `GET /blends/:id/versions/:number` | Shows a recipe |
-| floor | `POST /batches` | Starts a batch of the blend's newest version, and returns its steps |
+| floor | `POST /batches` | Starts a batch of the blend's newest version, draws its stock, and returns its steps |
 | floor | `GET /batches`, `GET /batches/:id` | Lists the caller's own batches, or shows one's steps again |
+| floor | `POST /batches/:id/cancel` | Cancels one of the caller's own batches for good, and returns its grams to their lots. The body is `{}` |
 | anyone | `GET /healthz` | Says that the server is up |
 
-A list has `items`, and a `next` to pass as `?after=` if there are more. To retry a write safely, send an `idempotency-key` header. Malformed input gets 400. A refused version or batch gets 422, with the `code` `wrong_total`, `claim_not_met`, `repeated_ingredient`, `unknown_ingredient`, `too_many_lines` or `too_small`. NOTES.md has the limits.
+A list has `items`, and a `next` to pass as `?after=` if there are more. To retry a write safely, send an `idempotency-key` header. Malformed input gets 400. A refused version or batch gets 422, with the `code` `wrong_total`, `claim_not_met`, `repeated_ingredient`, `unknown_ingredient`, `too_many_lines` or `too_small`. A batch or a write-off that stock can't cover gets 409 `out_of_stock`. NOTES.md has the limits.
 
-Each weight starts as its exact share, rounded down. Leftover grams go to the largest remainders, but to the claimed region's first if it needs them. So rounding never breaks a claim, and a batch is only refused if that leaves an ingredient with 0 g.
+Each weight starts as its exact share, rounded down. Leftover grams go to the largest remainders, but to the claimed region's first if it needs them. So rounding never breaks a claim, and a batch is only too small if that leaves an ingredient with 0 g.
+
+## Stock, and a recall
+An ingredient has no limit until its first lot. From then on, a batch draws its weight from the lots that aren't held, oldest first. So if a bin already has tea in it, record that as the first lot. This goes on from the example above:
+
+```sh
+api "$BEA" /ingredients/1/lots '{"code": "HALMARI-27A", "grams": 600}'   # lot 1
+api "$BEA" /ingredients/1/lots '{"code": "HALMARI-27B", "grams": 1000}'  # lot 2
+api "$FLO" /batches '{"blend_id": 1, "grams": 1000}'  # batch 2 draws 504 g of lot 1
+api "$FLO" /batches '{"blend_id": 1, "grams": 250}'   # batch 3 draws 96 g of lot 1, and 30 g of lot 2
+api "$FLO" /batches/3/cancel '{}'                     # a mistake, so both lots get those back
+
+# The supplier recalls HALMARI-27A. Find it, and hold it first, so that its trace can't grow.
+api "$BEA" /ingredients/1/lots                        # it's lot 1, with 96 g remaining
+api "$BEA" /lots/1/hold '{"held": true}'
+
+# Find the batches to pull, and what else went into each.
+api "$BEA" /lots/1/batches                            # batch 2, and the canceled batch 3: 504 g in all
+api "$BEA" /batches/3/lots                            # 96 g of lot 1, and 30 g of lot 2
+
+# Send the rest back. The floor carries on with the next lot.
+api "$BEA" /lots/1/write-off '{"grams": 96}'          # 600 g = 0 remaining + 96 written off + 504 used
+api "$FLO" /batches '{"blend_id": 1, "grams": 100}'   # batch 4 draws 51 g of lot 2
+```
+
+Both traces list a canceled batch and count it in `batch_count`, since it may have been made after all, but `total_grams` leaves it out. Codes needn't be unique, so hold every lot that has the recalled one. Batches from before an ingredient's first lot are only in the ingredient's trace.
 
 ## When someone leaves
 Shut their account out. For a blender or a floor worker, that ends just their own token.
@@ -71,6 +102,11 @@ A token from before issuers were recorded counts as coming from every admin, and
 - Weighing always ends without a panic.
 - Starting a batch weighs the recipe that it loaded, at the size that was asked for. It only succeeds once it has given exactly those weights to the database.
 
+**Proved,** about stock (src/stock.stet and src/batches.stet). Finding the stocked ingredients, each with its weight and its lots that aren't held, and putting them in order, is only tested. Given those:
+- A batch's draws come to exactly each weight. No lot gives more than it has, and each is emptied before the next is begun.
+- Choosing the draws fails exactly when the lots can't cover some weight, and then gives the first such bin. The reply that names it is only tested.
+- Starting a batch only succeeds once it has given exactly those draws to the database. Taking them out of the lots' remaining grams is only tested.
+
 **Proved,** about what floor staff learn (src/secrecy.stet, src/batches.stet, src/access.stet and src/main.stet):
 - Starting a batch takes nothing from the recipe that it loaded but the version's number, and each ingredient's id and grams. So the code that saves it and makes its reply gets the same values for any two recipes that weigh alike, whatever their percentages, regions and claims.
 - A batch that's too small gets the same refusal whatever the recipe. The function that loads a recipe for floor staff words no refusal of its own, and no other route calls it.
@@ -80,18 +116,22 @@ A token from before issuers were recorded counts as coming from every admin, and
 - Each route for accounts asks for the library's staff role. That this means an admin is only tested.
 - The origin that's worked out for a new token has its issuer, everyone in the origin of the issuer's token, and nobody else. Loading and saving origins, and ending tokens by them, are only tested.
 
-**Where the proofs stop.** They can't see what a SQL statement reads or writes, or who a token belongs to. So they don't show that the right recipe is loaded, or that the statements behind a floor reply read no name or percentage. They say nothing of how long a reply takes. Nor do they stop the grams or a bin's code from giving something away (see NOTES.md).
+**Where the proofs stop.** They can't see what a SQL statement reads or writes, or who a token belongs to. So they don't show that the right recipe is loaded, or that the statements behind a floor reply read no name, percentage or lot's code. They say nothing of how long a reply takes. Nor do they stop the grams or a bin's code from giving something away (see NOTES.md).
 
 **Checked by the database at every commit,** whoever writes:
 - A version totals 100% and meets its claim.
 - A batch adds up and meets that claim. A new one has just its version's ingredients, each less than a gram from its exact share.
-- No version, batch or ingredient can be updated or deleted.
+- A new batch draws exactly its weight of each stocked ingredient, and nothing of any other, or from a held lot. So a build from before there were lots can't start a batch of a stocked ingredient.
+- No lot goes below zero, or has more remaining and written off than was delivered.
+- No version, batch, draw or ingredient can be updated or deleted, except that a batch can be canceled, once. A lot can't be deleted, and its ingredient, code and grams can't change.
 - Account 1 has no stored token.
 - A bin's code has the form that NOTES.md gives. The server tests that again each time that it reads a step.
 
 **Only tested:**
 - That the statements behind floor staff's replies show them no name, percentage or other person's batch. On generated recipes and sizes, each reply's body is compared whole with a plain model's. For one pair of recipes that weigh alike, every route's replies are compared with each other.
 - That a trace finds each batch of an ingredient once, with the grams that the floor was told, against the same model.
+- That every gram of a lot is accounted for, that a cancel returns each gram to its lot once, and that both traces show this. Generated histories are compared with a plain model, and two real servers are sent 1,200 writes to stock, 16 at a time. The database doesn't check this sum, since each batch would have to add up all of its lots' draws again.
+- That floor staff never see a lot's code. For two lots that differ only in their codes, every route's replies are compared.
 - That the routes check, load, save and show the right rows, and match regions by name.
 - Sign-in, and which role each route asks for.
 - That only an account's newest token works, and that a write which races the end of its token is saved before that or not at all.
