@@ -1,12 +1,12 @@
 # Notes
 
 ## Open questions
-- **May floor staff work out how much is in stock?** `out_of_stock` gives no amount, as asked. But by trying sizes, and canceling the batches that start, they can find how much a blend's scarcest bin can supply. Nothing limits that, though each canceled batch stays in the traces with who started it.
+- **What about a batch that's still being weighed when one of its ingredients moves?** Its steps never change (rule 3), so they name the old bin, which may hold another tea by then. The vault doesn't know when weighing is done, so it neither refuses the move nor warns anyone. For now, finish such a batch first, or cancel it and start another.
 
 ## What must always hold
 1. Floor staff never see an ingredient's name or a percentage, even in an error. The only text of a blender's that they see is a bin's code.
 2. A version is accepted only if it totals exactly 100% and its ingredients' origins satisfy its claim.
-3. An accepted version never changes, and nor do a batch's steps.
+3. An accepted version never changes, and nor do a batch's steps. They keep the bins and the order that they had when it started, wherever its ingredients move.
 4. A batch has a weight for each of its version's ingredients, and no others. They add up to its size, and each is less than a gram from its exact share.
 5. A batch as weighed honors its version's origin claim.
 6. Asking where an ingredient went finds every batch that used it, once, with the grams that the floor was told to weigh.
@@ -19,6 +19,8 @@
 13. A batch draws exactly its weight of each ingredient that was stocked when it started, and nothing from a lot that was then held. Its draws never change.
 14. Floor staff never see a lot's code, even in an error.
 15. Canceling a batch returns each drawn gram to the lot that it came from, just once, and can't be undone. Both traces still list the batch.
+16. A bin never holds two ingredients at once, even when requests come at the same moment.
+17. A move changes no weight, and no lot's grams.
 
 ## Other rules
 - No role includes another. An admin can't read a recipe, though they can issue a blender's token, and a blender can't start a batch. All blenders share all blends.
@@ -31,14 +33,16 @@
 - A version has at most 500 ingredients and one origin claim. A batch, a lot or a write-off is 1 g to 1,000 tonnes. A request's body is at most 64 KiB.
 - Names, regions and lots' codes have 1 to 200 characters. Names and codes needn't be unique, so a code that's sent twice makes two lots.
 - An ingredient has one region. Regions match whatever their outer spaces or case, apart from Turkish İ and ı, and are shown in lower case. None contains another, so Assam doesn't count toward a claim about India.
-- A bin holds one ingredient. Its code has up to 20 capitals, digits and hyphens, with a digit and never three letters in a row. That refuses `ASSAM-1`, but not `AS-SA-M1`.
+- A blender can move an ingredient to any free bin, any number of times, with or without stock. It keeps its id, name, region, lots and trace, and the bin that it left is free at once. Moving it to the bin that it's in changes nothing. It can't be renamed, given another region or removed, even in the database.
+- A batch's steps, and `out_of_stock`, go by where each ingredient is when the batch is asked for.
+- A bin's code has up to 20 capitals, digits and hyphens, with a digit and never three letters in a row. That refuses `ASSAM-1`, but not `AS-SA-M1`.
 - Steps are in the order of their bin codes, as text. A tie for a leftover gram goes to the ingredient that was added first.
 - An ingredient is stocked from its first lot onward, even when every lot is empty or held. Until then it has no limit. Earlier batches are never charged to a later lot.
 - A batch draws on the lots that aren't held, smallest id first, and empties one before the next. Grams that a cancel returns to an older lot are the next to be drawn.
 - A batch that stock can't cover is refused whole. The refusal names the first short bin in the order of the steps, and no amount. `too_small` comes first.
 - A batch counts as having used its ingredients once it's started. It can be canceled at any age, with no body but `{}`. It then counts in a trace's `batch_count`, but not in its `total_grams`.
 - Holding a lot stops only later batches. A held lot can still be written off, and still takes back a canceled batch's grams. A write-off can't be undone.
-- A retry with an idempotency key gets the first reply as it was, even if the batch has been canceled since, or the reply is from a build that had no `canceled`.
+- A retry with an idempotency key gets the first reply as it was, even if the batch has been canceled or the ingredient moved since, or the reply is from a build that had no `canceled`.
 - Writes are saved one at a time. Paging through a list misses no row, and a trace's pages together have just the batches that its last page counts.
 
 ## Known limits
@@ -46,4 +50,4 @@ The owner has accepted these.
 - Floor staff can divide a step's grams by the batch's size, and so learn each bin's share. The secret is what each bin holds.
 - Blenders choose the bin codes, which are painted on real bins, and are trusted not to spell names in them.
 - Regions are typed, so `Sri  Lanka` with two spaces isn't `Sri Lanka`, and nor is `RİZE` the same as `Rize`. That can refuse a true claim, but never lets a false one through.
-- For now, an ingredient can't be edited, moved or removed, even in the database. So its bin is taken for good.
+- Floor staff can work out how much is in stock, by trying sizes and canceling the batches that start. They can look in the bins anyway.
