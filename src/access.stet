@@ -246,33 +246,44 @@ pub fn newest_recipe(_: FloorStaff, edit tx: Tx, blend_id: Int) -> NumberedRecip
   NumberedRecipe { number: version.number, recipe: accepted }
 }
 
-pub fn save_weights(staff: FloorStaff, edit tx: Tx, batch_id: Int, weights: [Weight]) {
-  claim before Tx.insert_all<Weights, sql.OneOwner, Weight>(_, _, items, _) { items == weights }
-  claim if succeeds { Tx.insert_all<Weights, sql.OneOwner, Weight> returned _ }
+data Shelved is Row { id: Int, bin: BinCode }
+data WeightRow is Row { weight: Weight, from_bin: BinCode }
 
-  _ = tx.insert_all(own_weights(staff).writable().under_parent(batch_id), weights)
+// Each weight is saved with the bin that its ingredient is in now, so a move can't change the step.
+pub fn save_weights(staff: FloorStaff, edit tx: Tx, batch_id: Int, weights: [Weight]) {
+  claim before Tx.insert_all<Weights, sql.OneOwner, WeightRow>(_, _, items, _) {
+    items.size == weights.size and every i in 0..items.size { items[i].weight == weights[i] }
+  }
+
+  claim if succeeds { Tx.insert_all<Weights, sql.OneOwner, WeightRow> returned _ }
+
+  ids = weights.map(weight => weight.ingredient_id)
+  shelved = tx.all<Shelved>("select id, bin from {Ingredients.rows()} where id = any({ids})")
+  bins = Map.of(shelved, each => (each.id, each.bin))
+  rows = weights.map(weight => WeightRow { weight, from_bin: bins[weight.ingredient_id] })
+  _ = tx.insert_all(own_weights(staff).writable().under_parent(batch_id), rows)
 }
 
 // A bin is tested as it's read, so a statement that put a name there would fail.
 pub data Step is Json, Row { bin: BinCode, grams: Int }
 
-// These are in order of bin, so their order says nothing of the recipe.
+// These have the bins as they were when the batch started (see from_bin in database.stet). They're
+// in order of bin, so their order says nothing of the recipe.
 pub fn steps(staff: FloorStaff, edit tx: Tx, batch_id: Int) -> List<Step> {
   tx.all<Step>("""
-    select bin, grams
+    select coalesce(from_bin, first_bin, ingredient.bin) collate "C" as bin, grams
     from {own_weights(staff).readable()} join {Ingredients.rows()} on ingredient.id = ingredient_id
-    where batch_id = {batch_id} order by bin collate "C"
+    where batch_id = {batch_id} order by 1
     """)
 }
 
-data Stocked is Row { id: Int, bin: BinCode }
 data IngredientLot is Row { ingredient_id: Int, lot: OpenLot }
 
 // Returns a need for each of these ingredients that's stocked, in the order of the steps. Writes
 // take turns, so the lots stay as they are until the caller commits.
 pub fn needs(_: FloorStaff, edit tx: Tx, weights: [Weight]) -> List<Need> {
   grams = Map.of(weights, weight => (weight.ingredient_id, weight.grams))
-  stocked = tx.all<Stocked>("""
+  stocked = tx.all<Shelved>("""
     select id, bin from {Ingredients.rows()}
     where id = any({grams.keys()})
       and exists (select 1 from {Lots.rows()} where lot.ingredient_id = ingredient.id)

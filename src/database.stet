@@ -279,5 +279,35 @@ pub Migrations is db.Schema {
         """,
     ),
     db_rules.drop("batch_is_final"),
+
+    // A step's bin is its weight's from_bin. A weight from an older build has none, and came from
+    // its ingredient's first bin, which first_bin keeps once the ingredient has moved. So no stored
+    // weight has to be rewritten.
+    db.step("add_weight_from_bin", "alter table weight add column from_bin text"),
+    db.step("add_ingredient_first_bin", "alter table ingredient add column first_bin text"),
+
+    // This also stops an older build from starting a batch whose steps would read back wrong.
+    db_rules.on_insert(
+      "batch_names_current_bins",
+      "batch",
+      """
+        not exists (
+          select 1 from weight join ingredient on ingredient.id = weight.ingredient_id
+          where weight.batch_id = new.id
+            and coalesce(weight.from_bin, ingredient.first_bin, ingredient.bin) <> ingredient.bin)
+        """,
+    ),
+
+    // This takes over from ingredient_is_final. An older build would show an old batch with its
+    // ingredients' new bins, so it must not start.
+    db_rules.on_update(
+      "ingredient_is_final_but_for_a_move",
+      "ingredient",
+      """
+        new.id = old.id and new.name = old.name
+          and coalesce(new.first_bin, new.bin) = coalesce(old.first_bin, old.bin)
+        """,
+    ),
+    db_rules.drop("ingredient_is_final").block_rollback(),
   ]
 }

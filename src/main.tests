@@ -538,6 +538,35 @@ test "the database itself keeps an ingredient as it was, so an old batch keeps i
   })
 }
 
+test "the database itself keeps a batch's bins when an ingredient moves" {
+  with_server(() => {
+    (_, flo) = (set_up_breakfast(), hire("flo", :floor))
+    batch = start_batch(flo, 1, 100)
+    expect forged_batch([1, 2, 3], [25, 49, 26]) == "nothing refused it"  // It has no from_bin.
+    expect refusal_of("update ingredient set first_bin = bin, bin = 'Z-9' where id = 2")
+      == "nothing refused it"
+    expect flo.get("/batches/1").body == batch.body
+    expect grams_in(start_batch(flo, 1, 100)) == [26, 25, 49]
+
+    expect refusal_of("update ingredient set bin = 'C-3' where id = 2")
+      .contains("ingredient_bin_key")
+    expect refusal_of("update ingredient set bin = 'UVA-1' where id = 2").contains("bin_is_a_code")
+    expect refusal_of("update ingredient set first_bin = bin").contains("ingredient_is_final")
+    expect refusal_of("update ingredient set first_bin = null").contains("ingredient_is_final")
+    expect refusal_of("update weight set from_bin = 'Z-9'").contains("weight_is_final")
+
+    // An older build would save the first of these. The second names the bin that was left.
+    expect forged_batch([1, 2, 3], [25, 49, 26]).contains("batch_names_current_bins")
+    expect refusal_of("""
+      with added as (
+        insert into batch (blend_id, version_number, grams, started_by)
+        values (1, 1, 100, 2) returning id)
+      insert into weight select id, ingredient_id, grams, from_bin from added, weight where batch_id = 1
+      """)
+      .contains("batch_names_current_bins")
+  })
+}
+
 // ## Where an ingredient went
 
 test "an ingredient is traced across blends, versions and staff" {
