@@ -1817,8 +1817,10 @@ fn model_amounts(shares: [Share], assam_units: Int, size: Int) -> List<Amount>? 
   if amounts.any(each => each.grams == 0) { none } else { amounts }
 }
 
-fn model_steps(amounts: [Amount]) -> Text {
-  steps = amounts.map(each => (teas[each.id - 1].2, each.grams)).sorted()
+const first_bins: List<Text> = teas.map(tea => tea.2)
+
+fn model_steps(amounts: [Amount], tea_bins: [Text]) -> Text {
+  steps = amounts.map(each => (tea_bins[each.id - 1], each.grams)).sorted()
   "["
     + steps
       .map(((bin, grams)) => json.object().text("bin", bin).int("grams", grams).finish())
@@ -1913,7 +1915,7 @@ test "the floor is told just the model's bins and grams, and a trace finds those
 }
 
 fn with_steps(batch_body: Str, amounts: [Amount]) -> Text {
-  batch_body.trim_suffix("}") + `,"steps":` + model_steps(amounts) + "}"
+  batch_body.trim_suffix("}") + `,"steps":` + model_steps(amounts, first_bins) + "}"
 }
 
 fn expect_own_batches(client: TestClient, worker: Int, batches: [ModelBatch]) {
@@ -1957,8 +1959,16 @@ fn expect_trace(blender: TestClient, ingredient_id: Int, batches: [ModelBatch]) 
 data ModelLot { tea: Int, grams: Int, written_off: Int = 0, held: Bool = false }
 
 // `sources` has a lot's id for each gram that was drawn.
-data Drawing { worker: Int, amounts: List<Amount>, sources: List<Int>, canceled: Bool = false }
-data Stockroom { lots: List<ModelLot> = [], batches: List<Drawing> = [] }
+data Drawing {
+  worker: Int,
+  amounts: List<Amount>,
+  steps: Text,
+  sources: List<Int>,
+  canceled: Bool = false,
+}
+
+// `bins` has each tea's, in order of id.
+data Stockroom { bins: List<Text>, lots: List<ModelLot> = [], batches: List<Drawing> = [] }
 
 fn Stockroom.left_in(self, lot_id: Int) -> Int {
   lot = @lots[lot_id - 1]
@@ -1969,19 +1979,19 @@ fn Stockroom.left_in(self, lot_id: Int) -> Int {
 // Returns the bin that's short, if the batch is refused.
 fn Stockroom.start(edit self, worker: Int, amounts: [Amount]) -> Text? {
   var sources = List<Int>(), left = List.filled_by(@lots.size, at => @left_in(at + 1))
-  for amount in amounts.sorted_by(each => teas[each.id - 1].2[..]) {
+  for amount in amounts.sorted_by(each => @bins[each.id - 1][..]) {
     if not @lots.any(lot => lot.tea == amount.id) { continue }
     usable = List
       .filled_by(@lots.size, at => at)
       .filter(at => @lots[at].tea == amount.id and not @lots[at].held)
     for _ in 0..amount.grams {
-      at = usable.first_where(each => left[each] > 0) else return teas[amount.id - 1].2
+      at = usable.first_where(each => left[each] > 0) else return @bins[amount.id - 1]
       left[at] -= 1
       sources.push(at + 1)
     }
   }
 
-  @batches.push(Drawing { worker, amounts, sources })
+  @batches.push(Drawing { worker, amounts, steps: model_steps(amounts, @bins), sources })
   none
 }
 
@@ -1996,8 +2006,23 @@ type Chore =
   | write_off(Turn, FewGrams)
   | cancel(Worker, Turn)
 
-// Two chores, and then a batch.
-data Shift { chores: [Chore; 2], worker: Worker, size: FewGrams }
+// A shelf picks one of `first_bins`, two of which are spare.
+type Shelf = Int where 0 <= it <= 4
+
+// Two chores, perhaps a move, and then a batch.
+data Shift { chores: [Chore; 2], move: (Tea, Shelf)?, worker: Worker, size: FewGrams }
+
+fn Stockroom.move(edit self, tea: Int, bin: Str, blender: TestClient) {
+  reply = move_to(blender, tea, bin)
+  if @bins.find_where(each => each == bin) is some(at) and at + 1 != tea {
+    expect is_taken(reply)
+  } else {
+    @bins[tea - 1] = bin
+    expect reply.status() == 200 and reply.text_at("bin") == bin
+  }
+
+  expect bins(blender) == @bins
+}
 
 fn Stockroom.do_chore(edit self, chore: Chore, blender: TestClient, workers: [TestClient]) {
   match chore {
@@ -2025,7 +2050,7 @@ fn Stockroom.do_chore(edit self, chore: Chore, blender: TestClient, workers: [Te
   }
 }
 
-test "lots, draws and traces follow the model, and every gram is accounted for" (
+test "bins, lots, draws and traces follow the model, and every gram is accounted for" (
   first_lots: [(Tea, FewGrams); 3],
   shifts: [Shift; 10],
 ) {
@@ -2040,10 +2065,11 @@ test "lots, draws and traces follow the model, and every gram is accounted for" 
       Share { id: 3, units: 500_000 },
     ]
 
-    var room = Stockroom {}
+    var room = Stockroom { bins: copy first_bins[..3] }
     for (tea, grams) in first_lots { room.do_chore(:deliver(tea, grams), bea, workers) }
     for shift in shifts {
       for chore in shift.chores { room.do_chore(chore, bea, workers) }
+      if shift.move is some((tea, shelf)) { room.move(tea, first_bins[shelf], bea) }
       reply = start_batch(workers[shift.worker], 1, shift.size)
       amounts = model_amounts(shares, 0, shift.size) else {
         expect reply.body == too_small
@@ -2054,8 +2080,12 @@ test "lots, draws and traces follow the model, and every gram is accounted for" 
         expect is_short(reply, bin)
       } else {
         expect reply.int_at("id") == room.batches.size
-        expect reply.json_at("steps") == model_steps(amounts)
+        expect reply.json_at("steps") == model_steps(amounts, room.bins)
       }
+    }
+
+    for at, batch in room.batches {
+      expect workers[batch.worker].get("/batches/{at + 1}").json_at("steps") == batch.steps
     }
 
     room.expect_shown(bea)
