@@ -1301,6 +1301,58 @@ test "in a database from before there were moves, an ingredient moves and a batc
   })
 }
 
+// This runs many times, and holds up a different one of the server's calls each time.
+test "of a move and a rival for its bin, just one gets it" {
+  set_time_limit(5m)
+  is_new = each(false, true)
+  with_server(() => {
+    (bea, ben) = (set_up_breakfast(), hire("ben", :blender))
+    (moved, rival) = simulate(
+      only: [:slow],
+      () => tasks.all(
+        () => with_retry(() => move_to(bea, 1, "E-5")),
+        () => after(100ms, () => with_retry(() => {
+          if is_new { add_ingredient(ben, "Sencha", "Uji", "E-5") } else { move_to(ben, 3, "E-5") }
+        })),
+      ),
+    )
+
+    if moved.status() == 200 {
+      expect is_taken(rival) and bins(bea) == ["E-5", "A-1", "B-2"]
+    } else if is_new {
+      expect is_taken(moved) and rival.status() == 201 and bins(bea) == ["C-3", "A-1", "B-2", "E-5"]
+    } else {
+      expect is_taken(moved) and rival.status() == 200 and bins(bea) == ["C-3", "A-1", "E-5"]
+    }
+  })
+}
+
+test "a batch that starts as an ingredient moves keeps the steps that it was told" {
+  set_time_limit(5m)
+  with_server(() => {
+    (bea, flo) = (set_up_breakfast(), hire("flo", :floor))
+    _ = add_lot(bea, 2, "A", 60)
+    (batch, was_first) = simulate(
+      only: [:slow],
+      () => tasks.all(
+        () => with_retry(() => start_batch(flo, 1, 100)),
+        () => after(100ms, () => {
+          expect with_retry(() => move_to(bea, 2, "D-7")).status() == 200
+          not test_db.rows("select id from batch").is_empty()
+        }),
+      ),
+    )
+
+    // A batch that's saved after the move never sends the floor to the bin that was left.
+    old_steps = `[{"bin":"A-1","grams":49},{"bin":"B-2","grams":26},{"bin":"C-3","grams":25}]`
+    new_steps = `[{"bin":"B-2","grams":26},{"bin":"C-3","grams":25},{"bin":"D-7","grams":49}]`
+    expect batch.json_at("steps") == new_steps
+      or (was_first and batch.json_at("steps") == old_steps)
+    expect flo.get("/batches/{batch.int_at("id")}").body == batch.body
+    expect remaining(bea) == [11]
+  })
+}
+
 // ## Lists
 
 table Listing | path: Str                | key: Str {
@@ -1462,6 +1514,7 @@ table Write  | role: Role | status: Int | path: Str              | body: Str {
   own_token  | :admin     | 201         | "/accounts/3/token"    | `{}`
   shut_out   | :admin     | 200         | "/accounts/2/shut-out" | `{}`
   ingredient | :blender   | 201         | "/ingredients"         | `{"name":"Sencha","region":"Uji","bin":"D-4"}`
+  move       | :blender   | 200         | "/ingredients/1/move"  | `{"bin":"D-4"}`
   blend      | :blender   | 201         | "/blends"              | `{"name":"Afternoon"}`
   version    | :blender   | 201         | "/blends/1/versions"   | `{"lines":[{"ingredient_id":1,"percent":100}]}`
   batch      | :floor     | 201         | "/batches"             | `{"blend_id":1,"grams":100}`
