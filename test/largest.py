@@ -1,7 +1,8 @@
 #!/usr/bin/env python3
 """Runs two copies of the built server on one database. Sends them the largest recipe and batch,
 and then many writes at once, and checks every reply with exact arithmetic. Does the same once the
-ingredients are stocked. Last, shuts out an admin who is adding admins as fast as she can."""
+ingredients are stocked, and as they move. Last, shuts out an admin who is adding admins as fast as
+she can."""
 import json
 import os
 import random
@@ -222,6 +223,59 @@ def keep_stock():
                 assert lost == sum(grams for each, grams in written_off if each == id)
 
 
+def rearrange():
+    rng = random.Random(3)
+    blender, floor = hire("blender"), hire("floor")
+    blend = call(blender, "/blends", {"name": "Moved"}, 201)["id"]
+    batches = []
+
+    def start_batch(size):
+        batches.append(call(floor, "/batches", {"blend_id": blend, "grams": size}, 201))
+        return batches[-1]
+
+    def move(n, bin):
+        status, reply = send(blender, f"/ingredients/{n}/move", {"bin": bin})
+        assert (status, reply.get("bin", reply.get("code"))) in [(200, bin), (409, "bin_taken")], reply
+        return status == 200
+
+    # Every ingredient of the largest batch moves to a bin with the longest code, in reverse order.
+    shares = random_shares(rng, 500)
+    call(blender, f"/blends/{blend}/versions", version_body(shares), 201)
+    for n in [1, 2, 3]:
+        call(blender, f"/ingredients/{n}/lots", {"code": "More", "grams": 1_000_000_000}, 201)
+    weights = checked_weights(start_batch(1_000_000_000), shares, 1_000_000_000)
+    lots = every_item(blender, "/ingredients/1/lots")
+    began = time.time()
+    assert all(move(n, f"{501 - n:020}") for n in shares)
+    print(f"500 moves: {time.time() - began:.2f} s")
+    assert every_item(blender, "/ingredients/1/lots") == lots
+    assert start_batch(1_000_000_000)["steps"] == [
+        {"bin": f"{501 - n:020}", "grams": weights[n]} for n in reversed(shares)
+    ]
+
+    # Sixteen ingredients race for each free bin.
+    with ThreadPoolExecutor(16) as pool:
+        for bin in ["B-1", "B-2", "B-3"]:
+            assert sum(pool.map(lambda n: move(n, bin), range(4, 20))) == 1
+
+    # Three are shuffled among five bins, while batches of them start.
+    call(blender, f"/blends/{blend}/versions", version_body({1: 200_000, 2: 300_000, 3: 500_000}), 201)
+
+    def act(turn):
+        if turn % 2:
+            move(rng.randrange(1, 4), f"C-{rng.randrange(5)}")
+        else:
+            steps = start_batch(100)["steps"]
+            assert sorted(step["grams"] for step in steps) == [20, 30, 50]
+            assert [step["bin"] for step in steps] == sorted({step["bin"] for step in steps})
+
+    with ThreadPoolExecutor(16) as pool:
+        list(pool.map(act, range(600)))
+    assert len({each["bin"] for each in every_item(blender, "/ingredients")}) == 501
+    for batch in batches:
+        assert call(floor, f"/batches/{batch['id']}") == batch
+
+
 def shut_out_a_busy_admin():
     ann = call(ADMIN, "/accounts", {"name": "Ann", "role": "admin"}, 201)["id"]
     tokens = {ann: call(ADMIN, f"/accounts/{ann}/token", {}, 201)["token"]}
@@ -264,6 +318,7 @@ try:
         wait_until_up(port)
     run()
     keep_stock()
+    rearrange()
     shut_out_a_busy_admin()
 finally:
     for server in servers:
