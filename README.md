@@ -81,6 +81,21 @@ api "$FLO" /batches '{"blend_id": 1, "grams": 100}'   # batch 4 draws 51 g of lo
 
 Both traces list a canceled batch and count it in `batch_count`, since it may have been made after all, but `total_grams` leaves it out. Codes needn't be unique, so hold every lot that has the recalled one. Batches from before an ingredient's first lot are only in the ingredient's trace.
 
+## Moving an ingredient
+The bin that an ingredient leaves is free at once, so two can swap by way of a spare one:
+
+```sh
+api "$BEA" /ingredients/2/move '{"bin": "D-7"}'  # from A-1
+api "$BEA" /ingredients/1/move '{"bin": "A-1"}'  # from C-3
+api "$BEA" /ingredients/2/move '{"bin": "C-3"}'
+api "$FLO" /batches '{"blend_id": 1, "grams": 100}'  # 51 g from A-1, and 49 g from C-3
+api "$FLO" /batches/1                                # still 49 g from A-1, and 51 g from C-3
+```
+
+A batch keeps the steps that it started with, even if those bins now hold other teas. So before you move an ingredient, finish any batch of it that's being weighed, or cancel that and start another afterwards.
+
+**When upgrading,** stop every copy of a build from before there were moves before you make the first one. Such a build shows old batches with the new bins, so it won't start again once the database has been upgraded.
+
 ## When someone leaves
 Shut their account out. For a blender or a floor worker, that ends just their own token.
 
@@ -124,7 +139,8 @@ A token from before issuers were recorded counts as coming from every admin, and
 - A batch adds up and meets that claim. A new one has just its version's ingredients, each less than a gram from its exact share.
 - A new batch draws exactly its weight of each stocked ingredient, and nothing of any other, or from a held lot. So a build from before there were lots can't start a batch of a stocked ingredient.
 - No lot goes below zero, or has more remaining and written off than was delivered.
-- No version, batch, draw or ingredient can be updated or deleted, except that a batch can be canceled, once. A lot can't be deleted, and its ingredient, code and grams can't change.
+- No version, batch, draw or ingredient can be updated or deleted, except that a batch can be canceled, once, and an ingredient can change its bin. A lot can't be deleted, and its ingredient, code and grams can't change.
+- No two ingredients are in the same bin. A new batch's steps name the bins that its ingredients are in, and no move can change them.
 - Account 1 has no stored token.
 - A bin's code has the form that NOTES.md gives. The server tests that again each time that it reads a step.
 
@@ -132,6 +148,7 @@ A token from before issuers were recorded counts as coming from every admin, and
 - That the statements behind floor staff's replies show them no name, percentage or other person's batch. On generated recipes and sizes, each reply's body is compared whole with a plain model's. For one pair of recipes that weigh alike, every route's replies are compared with each other.
 - That a trace finds each batch of an ingredient once, with the grams that the floor was told, against the same model.
 - That every gram of a lot is accounted for, that a cancel returns each gram to its lot once, and that both traces show this. Generated histories are compared with a plain model, and two real servers are sent 1,200 writes to stock, 16 at a time. The database doesn't check this sum, since each batch would have to add up all of its lots' draws again.
+- That a move takes any free bin, changes no lot's grams, and is followed by later batches and by `out_of_stock`, while earlier batches are shown as they were. The same histories have moves in them, and moves race each other and batches, in simulations and on two real servers.
 - That floor staff never see a lot's code. For two lots that differ only in their codes, every route's replies are compared.
 - That the routes check, load, save and show the right rows, and match regions by name.
 - Sign-in, and which role each route asks for.
