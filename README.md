@@ -112,27 +112,28 @@ A token from before issuers were recorded counts as coming from every admin, and
 
 ## How sure it is
 **Proved,** about recipes and weights (src/recipe.stet, src/weighing.stet, src/leftovers.stet and src/batches.stet):
-- The check of a recipe passes exactly when it totals 100%, meets its origin claim, repeats no ingredient and has at most 500.
+- A recipe passes its check exactly when it totals 100%, meets its origin claim, repeats no ingredient and has at most 500 of them.
 - A batch's weights add up to its size and honor the claim. Every ingredient gets at least a gram, and is less than a gram from its exact share.
-- Leftover grams go exactly as described above, and a tie to the ingredient with the smaller id. Weighing refuses a batch exactly when that leaves an ingredient with 0 g, so never if each exact share is a gram or more.
-- Weighing always ends without a panic.
-- Starting a batch weighs the recipe that it loaded, at the size that was asked for. It only succeeds once it has given exactly those weights to the database.
+- Leftover grams go exactly as described under Routes, and a tie goes to the ingredient with the smaller id. A batch is too small exactly when that leaves an ingredient with 0 g, so never if each exact share is a gram or more.
+- Weighing always finishes, and never crashes.
+- Starting a batch weighs the recipe that it loaded, at the size that was asked for. It only succeeds once it has given exactly those weights to the database. That the floor is then shown those weights, each with the right bin, is only tested.
 
-**Proved,** about stock (src/stock.stet and src/batches.stet). Finding the stocked ingredients, each with its weight and its lots that aren't held, and putting them in order, is only tested. Given those:
-- A batch's draws come to exactly each weight. No lot gives more than it has, and each is emptied before the next is begun.
-- Choosing the draws fails exactly when the lots can't cover some weight, and then gives the first such bin. The reply that names it is only tested.
+**Proved,** about stock (src/stock.stet and src/batches.stet). These start from a list of the batch's stocked ingredients in the order of its steps, each with its weight and its lots that aren't held, oldest first. Making that list is only tested.
+- A batch draws exactly its weight of each of those ingredients. No lot gives more than it has, and each is emptied before the next is begun.
+- A batch is out of stock exactly when the lots can't cover some weight, and the first such bin is the one that's picked. The reply that names it is only tested.
 - Starting a batch only succeeds once it has given exactly those draws to the database. Taking them out of the lots' remaining grams is only tested.
 
-**Proved,** about what floor staff learn (src/secrecy.stet, src/batches.stet, src/access.stet and src/main.stet):
-- Starting a batch takes nothing from the recipe that it loaded but the version's number, and each ingredient's id and grams. So the code that saves it and makes its reply gets the same values for any two recipes that weigh alike, whatever their percentages, regions and claims.
-- A batch that's too small gets the same refusal whatever the recipe. The function that loads a recipe for floor staff words no refusal of its own, and no other route calls it.
-- Only a caller whose role is `blender` is admitted as a blender, and only one whose role is `floor` as floor staff. No caller of any role is admitted without the check that their token is still current, though that check itself is only tested.
+**Proved,** about what floor staff learn (src/secrecy.stet, src/batches.stet, src/access.stet and src/main.stet). Floor staff must never see an ingredient's name or a percentage, and only this much of that is proved:
+- Starting a batch takes nothing from the recipe that it loaded but the version's number, and each ingredient's id and grams. Percentages, regions and the claim get no further than the weighing.
+- A batch that's too small gets the same refusal whatever the recipe. Loading the recipe can fail only with the database's own error, and no other route uses the code that loads it.
 
-**Proved,** about accounts (src/accounts.stet):
-- Each route for accounts asks for the library's staff role. That this means an admin is only tested.
-- The origin that's worked out for a new token has its issuer, everyone in the origin of the issuer's token, and nobody else. Loading and saving origins, and ending tokens by them, are only tested.
+**Proved,** about roles and tokens (src/access.stet and src/accounts.stet):
+- Only a blender passes the check for blenders, and only floor staff pass the check for floor staff. That each route makes the right check is only tested.
+- Each route for accounts requires the server library's staff role. That only admins have that role is only tested.
+- No role's check passes without also checking that the caller's token is still current. That this turns an old token away is only tested.
+- A token comes from its issuer, and from everyone that the issuer's token came from. Only the step that adds one admin to such a list is proved: it loses nobody, and adds nobody else. That it's given the right admin and list, and so that shutting someone out ends the right tokens, is only tested.
 
-**Where the proofs stop.** They can't see what a SQL statement reads or writes, or who a token belongs to. So they don't show that the right recipe is loaded, or that the statements behind a floor reply read no name, percentage or lot's code. They say nothing of how long a reply takes. Nor do they stop the grams or a bin's code from giving something away (see NOTES.md).
+**Where the proofs stop.** They can't see what a SQL statement reads or writes, or who a token belongs to. So they don't show that the right recipe is loaded, or that the rest of a reply to floor staff has no name, percentage or lot's code in it. They say nothing of how long a reply takes. Nor do they stop the grams or a bin's code from giving something away (see NOTES.md).
 
 **Checked by the database at every commit,** whoever writes:
 - A version totals 100% and meets its claim.
