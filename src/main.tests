@@ -1353,6 +1353,65 @@ test "a batch that starts as an ingredient moves keeps the steps that it was tol
   })
 }
 
+// ## Warnings
+
+// Blend 1 is 20% of ingredient 1, from G-1, and 80% of ingredient 2, from G-3. A first batch of
+// 100 g draws on all three lots. Returns the blender and the floor worker, who are accounts 2
+// and 3.
+fn set_up_strong_assam() -> (TestClient, TestClient) {
+  (bea, flo) = (hire("bea", :blender), hire("flo", :floor))
+  _ = add_ingredient(bea, "Uva Highlands", "Ceylon", "G-1")
+  _ = add_ingredient(bea, "Halmari Gold", "Assam", "G-3")
+  _ = [add_lot(bea, 1, "UVA-1", 600), add_lot(bea, 2, "GOLD-1", 50), add_lot(bea, 2, "GOLD-2", 600)]
+  expect add_version(bea, add_blend(bea, "Strong"), [(1, "20"), (2, "80")], ("Assam", "80"))
+      .status()
+    == 201
+  (bea, flo)
+}
+
+// Returns what opening a batch shows, given what starting or canceling it did. `warnings` is
+// written as in "G-1 moved, G-3 held".
+fn as_opened(body: Str, warnings: Str = "") -> Text {
+  items = warnings.split(',').filter_map(warning => {
+    (bin, code) = warning.trim().cut(' ')
+    json.object().text("bin", bin).text("code", try code).finish()
+  })
+
+  body.trim_suffix("}") + `,"warnings":[` + items.join(",") + "]}"
+}
+
+fn move_each(blender: TestClient, moves: [(Int, Str)]) {
+  for (id, bin) in moves { expect move_to(blender, id, bin).status() == 200 }
+}
+
+test "an opened batch warns of each step whose tea has moved, until it's back" {
+  with_server(() => {
+    (bea, flo) = set_up_strong_assam()
+    first = start_batch(flo, 1, 100)
+    expect first.json_at("steps") == `[{"bin":"G-1","grams":20},{"bin":"G-3","grams":80}]`
+    expect flo.get("/batches/1").body == as_opened(first.body)
+
+    move_each(bea, [(1, "Z-9")])
+    expect flo.get("/batches/1").body == as_opened(first.body, "G-1 moved")
+    move_each(bea, [(2, "G-1"), (1, "G-3")])
+    expect flo.get("/batches/1").body == as_opened(first.body, "G-1 moved, G-3 moved")
+
+    second = start_batch(flo, 1, 100)
+    expect second.json_at("steps") == `[{"bin":"G-1","grams":80},{"bin":"G-3","grams":20}]`
+    expect flo.get("/batches/2").body == as_opened(second.body)
+
+    move_each(bea, [(1, "Z-9"), (2, "G-3"), (1, "G-1")])
+    expect flo.get("/batches/1").body == as_opened(first.body)
+    expect flo.get("/batches/2").body == as_opened(second.body, "G-1 moved, G-3 moved")
+    canceled = cancel(flo, 2)
+    expect flo.get("/batches/2").body == as_opened(as_canceled(second.body), "G-1 moved, G-3 moved")
+
+    for reply in [first, second, canceled, flo.get("/batches")] {
+      expect not reply.contains("warnings")
+    }
+  })
+}
+
 // ## Lists
 
 table Listing | path: Str                | key: Str {
