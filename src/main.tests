@@ -1369,15 +1369,19 @@ fn set_up_strong_assam() -> (TestClient, TestClient) {
   (bea, flo)
 }
 
-// Returns what opening a batch shows, given what starting or canceling it did. `warnings` is
-// written as in "G-1 moved, G-3 held".
-fn as_opened(body: Str, warnings: Str = "") -> Text {
+// `warnings` is written as in "G-1 moved, G-3 held".
+fn warnings_json(warnings: Str) -> Text {
   items = warnings.split(',').filter_map(warning => {
     (bin, code) = warning.trim().cut(' ')
     json.object().text("bin", bin).text("code", try code).finish()
   })
 
-  body.trim_suffix("}") + `,"warnings":[` + items.join(",") + "]}"
+  "[" + items.join(",") + "]"
+}
+
+// Returns what opening a batch shows, given what starting or canceling it did.
+fn as_opened(body: Str, warnings: Str = "") -> Text {
+  body.trim_suffix("}") + `,"warnings":` + warnings_json(warnings) + "}"
 }
 
 fn move_each(blender: TestClient, moves: [(Int, Str)]) {
@@ -2070,11 +2074,11 @@ fn expect_trace(blender: TestClient, ingredient_id: Int, batches: [ModelBatch]) 
 
 data ModelLot { tea: Int, grams: Int, written_off: Int = 0, held: Bool = false }
 
-// `sources` has a lot's id for each gram that was drawn.
+// `bins` has each tea's when the batch started, and `sources` has a lot's id for each gram drawn.
 data Drawing {
   worker: Int,
   amounts: List<Amount>,
-  steps: Text,
+  bins: List<Text>,
   sources: List<Int>,
   canceled: Bool = false,
 }
@@ -2103,7 +2107,7 @@ fn Stockroom.start(edit self, worker: Int, amounts: [Amount]) -> Text? {
     }
   }
 
-  @batches.push(Drawing { worker, amounts, steps: model_steps(amounts, @bins), sources })
+  @batches.push(Drawing { worker, amounts, bins: @bins, sources })
   none
 }
 
@@ -2182,6 +2186,7 @@ test "bins, lots, draws and traces follow the model, and every gram is accounted
     for shift in shifts {
       for chore in shift.chores { room.do_chore(chore, bea, workers) }
       if shift.move is some((tea, shelf)) { room.move(tea, first_bins[shelf], bea) }
+      room.expect_opened(workers)
       reply = start_batch(workers[shift.worker], 1, shift.size)
       amounts = model_amounts(shares, 0, shift.size) else {
         expect reply.body == too_small
@@ -2196,13 +2201,25 @@ test "bins, lots, draws and traces follow the model, and every gram is accounted
       }
     }
 
-    for at, batch in room.batches {
-      expect workers[batch.worker].get("/batches/{at + 1}").json_at("steps") == batch.steps
-    }
-
+    room.expect_opened(workers)
     room.expect_shown(bea)
     expect_every_gram(bea)
   })
+}
+
+// Follows each batch's steps as the floor would, and looks at what's in each bin by now.
+fn Stockroom.expect_opened(self, workers: [TestClient]) {
+  for at, batch in @batches {
+    var warnings = List<Text>()
+    for amount in batch.amounts.sorted_by(each => batch.bins[each.id - 1][..]) {
+      bin = batch.bins[amount.id - 1]
+      if @bins.find(bin) != amount.id - 1 { warnings.push("{bin} moved") }
+    }
+
+    opened = workers[batch.worker].get("/batches/{at + 1}")
+    expect opened.json_at("steps") == model_steps(batch.amounts, batch.bins)
+    expect opened.json_at("warnings") == warnings_json(warnings.join(", "))
+  }
 }
 
 fn Stockroom.expect_shown(self, blender: TestClient) {
