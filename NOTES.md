@@ -1,7 +1,7 @@
 # Notes
 
 ## Open questions
-- **What about a batch that's still being weighed when one of its ingredients moves?** Its steps never change (rule 3), so they name the old bin, which may hold another tea by then. The vault doesn't know when weighing is done, so it neither refuses the move nor warns anyone. For now, finish such a batch first, or cancel it and start another.
+None.
 
 ## What must always hold
 1. Floor staff never see an ingredient's name or a percentage, even in an error. The only text of a blender's that they see is a bin's code.
@@ -21,6 +21,7 @@
 15. Canceling a batch returns each drawn gram to the lot that it came from, just once, and can't be undone. Both traces still list the batch.
 16. A bin never holds two ingredients at once, even when requests come at the same moment.
 17. A move changes no weight, and no lot's grams.
+18. A batch, when opened, warns of exactly those steps whose tea has moved.
 
 ## Other rules
 - No role includes another. An admin can't read a recipe, though they can issue a blender's token, and a blender can't start a batch. All blenders share all blends.
@@ -33,7 +34,7 @@
 - A version has at most 500 ingredients and one origin claim. A batch, a lot or a write-off is 1 g to 1,000 tonnes. A request's body is at most 64 KiB.
 - Names, regions and lots' codes have 1 to 200 characters. Names and codes needn't be unique, so a code that's sent twice makes two lots.
 - An ingredient has one region. Regions match whatever their outer spaces or case, apart from Turkish İ and ı, and are shown in lower case. None contains another, so Assam doesn't count toward a claim about India.
-- A blender can move an ingredient to any free bin, any number of times, with or without stock. It keeps its id, name, region, lots and trace, and the bin that it left is free at once. Moving it to the bin that it's in changes nothing. It can't be renamed, given another region or removed, even in the database.
+- A blender can move an ingredient to any free bin, any number of times, with or without stock, and even while a batch of it is being weighed. It keeps its id, name, region, lots and trace, and the bin that it left is free at once. Moving it to the bin that it's in changes nothing. It can't be renamed, given another region or removed, even in the database.
 - A batch's steps, and `out_of_stock`, go by where each ingredient is when the batch is asked for.
 - A bin's code has up to 20 capitals, digits and hyphens, with a digit and never three letters in a row. That refuses `ASSAM-1`, but not `AS-SA-M1`.
 - Steps are in the order of their bin codes, as text. A tie for a leftover gram goes to the ingredient that was added first.

@@ -48,7 +48,7 @@ api "$BEA" /ingredients/1/batches                    # 51 g in all, in one batch
 | blender | `POST`, `GET /blends/:id/versions` | Adds or lists versions. `origin_claim` is optional |
 | blender | `GET /blends/:id/versions/:number` | Shows a recipe |
 | floor | `POST /batches` | Starts a batch of the blend's newest version, draws its stock, and returns its steps |
-| floor | `GET /batches`, `GET /batches/:id` | Lists the caller's own batches, or shows one's steps again |
+| floor | `GET /batches`, `GET /batches/:id` | Lists the caller's own batches, or opens one, which shows its steps again with any `warnings` |
 | floor | `POST /batches/:id/cancel` | Cancels one of the caller's own batches for good, and returns its grams to their lots. The body is `{}` |
 | anyone | `GET /healthz` | Says that the server is up |
 
@@ -89,12 +89,21 @@ api "$BEA" /ingredients/2/move '{"bin": "D-7"}'  # from A-1
 api "$BEA" /ingredients/1/move '{"bin": "A-1"}'  # from C-3
 api "$BEA" /ingredients/2/move '{"bin": "C-3"}'
 api "$FLO" /batches '{"blend_id": 1, "grams": 100}'  # 51 g from A-1, and 49 g from C-3
-api "$FLO" /batches/1                                # still 49 g from A-1, and 51 g from C-3
+api "$FLO" /batches/1                                # still 49 g from A-1, and 51 g from C-3, with warnings
 ```
 
-A batch keeps the steps that it started with, even if those bins now hold other teas. So before you move an ingredient, finish any batch of it that's being weighed, or cancel that and start another afterwards.
+A batch keeps the steps that it started with, even if those bins now hold other teas. Opening it then warns of each such step.
 
 **When upgrading,** stop every copy of a build from before there were moves before you make the first one. Such a build shows old batches with the new bins, so it won't start again once the database has been upgraded.
+
+## Before weighing
+**Floor staff should open a batch again just before weighing it,** with `GET /batches/:id`. Its `warnings` is empty when all is well. No other reply has them.
+
+| A warning | What it means |
+|-|-|
+| `{"bin": "C-3", "code": "moved"}` | That step's tea isn't in that bin now. The warning never names the new bin |
+
+Don't weigh a batch that has a warning. Cancel it, and start another. Warnings are in the order of the steps, and last only as long as their cause. Canceled batches have them too.
 
 ## When someone leaves
 Shut their account out. For a blender or a floor worker, that ends just their own token.

@@ -267,11 +267,25 @@ pub fn save_weights(staff: FloorStaff, edit tx: Tx, batch_id: Int, weights: [Wei
 // A bin is tested as it's read, so a statement that put a name there would fail.
 pub data Step is Json, Row { bin: BinCode, grams: Int }
 
-// These have the bins as they were when the batch started (see from_bin in database.stet). They're
-// in order of bin, so their order says nothing of the recipe.
+// A step's bin, as it was when its batch started (see from_bin in database.stet).
+const step_bin: Sql = `coalesce(from_bin, first_bin, ingredient.bin) collate "C"`
+
+// These are in order of bin, so their order says nothing of the recipe.
 pub fn steps(staff: FloorStaff, edit tx: Tx, batch_id: Int) -> List<Step> {
   tx.all<Step>("""
-    select coalesce(from_bin, first_bin, ingredient.bin) collate "C" as bin, grams
+    select {step_bin} as bin, grams
+    from {own_weights(staff).readable()} join {Ingredients.rows()} on ingredient.id = ingredient_id
+    where batch_id = {batch_id} order by 1
+    """)
+}
+
+// What has become of a step's tea. It doesn't say where the tea is now.
+pub data StepState is Row { bin: BinCode, has_moved: Bool }
+
+// These are in the order of the steps.
+pub fn step_states(staff: FloorStaff, edit tx: Tx, batch_id: Int) -> List<StepState> {
+  tx.all<StepState>("""
+    select {step_bin} as bin, {step_bin} <> ingredient.bin as has_moved
     from {own_weights(staff).readable()} join {Ingredients.rows()} on ingredient.id = ingredient_id
     where batch_id = {batch_id} order by 1
     """)

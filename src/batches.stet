@@ -19,7 +19,7 @@ import ./stock { Draw, Need, Short }
 pub fn add_routes(edit router: http.Router<access.Bearer>) {
   router.change("POST /batches", start_batch)
   router.read("GET /batches", list_batches)
-  router.query("GET /batches/:id", show_batch)
+  router.query("GET /batches/:id", open_batch)
   router.change("POST /batches/:id/cancel", cancel_batch)
 }
 
@@ -141,8 +141,24 @@ fn list_batches(staff: FloorStaff, paging: owned.Wanted<100>) -> Page<Batch> {
   db.page<Batch>(access.own_batches(staff), "id desc", paging.page())
 }
 
+type Cause = moved
+data Warning is Json { bin: BinCode, code: Cause }
+
+// Only this reply has warnings. A write's is kept for retries, where they would go out of date.
+data Opened is Json { sheet: format.Flat<Worksheet>, warnings: List<Warning> }
+
+fn open_batch(staff: FloorStaff, edit tx: Tx, id: Int) -> Opened {
+  sheet = find_worksheet(staff, edit tx, id)
+  var warnings = List<Warning>()
+  for step in access.step_states(staff, edit tx, id) {
+    if step.has_moved { warnings.push(Warning { bin: step.bin, code: :moved }) }
+  }
+
+  Opened { sheet: format.Flat(sheet), warnings }
+}
+
 // Someone else's batch gets 404, as if it didn't exist.
-fn show_batch(staff: FloorStaff, edit tx: Tx, id: Int) -> Worksheet {
+fn find_worksheet(staff: FloorStaff, edit tx: Tx, id: Int) -> Worksheet {
   batch = error.found(tx.find<Batch>(access.own_batches(staff), id))
   worksheet(staff, edit tx, batch)
 }
@@ -152,7 +168,7 @@ data Cancel is Json {}
 
 fn cancel_batch(staff: FloorStaff, edit tx: Tx, id: Int, _: Cancel) -> Worksheet {
   access.cancel(staff, edit tx, id)
-  show_batch(staff, edit tx, id)
+  find_worksheet(staff, edit tx, id)
 }
 
 fn worksheet(staff: FloorStaff, edit tx: Tx, batch: Batch) -> Worksheet {

@@ -368,7 +368,7 @@ test "a batch's steps are bins and whole grams, which honor the claim" {
       == `{"id":1,"blend_id":1,"version_number":1,"grams":100,"started_at":"NOW",`
         + `"canceled":false,"steps":[`
         + `{"bin":"A-1","grams":49},{"bin":"B-2","grams":26},{"bin":"C-3","grams":25}]}`
-    expect flo.get("/batches/1").body == batch.body
+    expect flo.get("/batches/1").body == as_opened(batch.body)
   })
 }
 
@@ -396,7 +396,7 @@ test "a new batch uses the newest version, and an old one keeps its steps" {
     second = start_batch(flo, 1, 100)
     expect second.int_at("version_number") == 2
     expect second.json_at("steps") == `[{"bin":"A-1","grams":100}]`
-    expect flo.get("/batches/1").body == first.body
+    expect flo.get("/batches/1").body == as_opened(first.body)
     expect flo.get("/batches").int_at("items.0.id") == 2
   })
 }
@@ -533,7 +533,7 @@ test "the database itself keeps an ingredient and its first bin, so an old batch
       insert into ingredient select id, name, 'uji', 'Z-9' from gone
       """)
       .contains("ingredient_is_kept")
-    expect flo.get("/batches/1").body == batch.body
+    expect flo.get("/batches/1").body == as_opened(batch.body)
     expect bea.get("/blends/1/versions/1").body == version.body
   })
 }
@@ -545,7 +545,7 @@ test "the database itself keeps a batch's bins when an ingredient moves" {
     expect forged_batch([1, 2, 3], [25, 49, 26]) == "nothing refused it"  // It has no from_bin.
     expect refusal_of("update ingredient set first_bin = bin, bin = 'Z-9' where id = 2")
       == "nothing refused it"
-    expect flo.get("/batches/1").body == batch.body
+    expect flo.get("/batches/1").body == as_opened(batch.body, "A-1 moved")
     expect grams_in(start_batch(flo, 1, 100)) == [26, 25, 49]
 
     expect refusal_of("update ingredient set bin = 'C-3' where id = 2")
@@ -920,8 +920,8 @@ test "a cancel returns each gram to its own lot, once, and the traces keep the b
       expect remaining(bea) == [30, 51]
     }
 
-    expect flo.get("/batches/1").body == as_canceled(first.body)
-    expect flo.get("/batches/2").body == second.body
+    expect flo.get("/batches/1").body == as_opened(as_canceled(first.body))
+    expect flo.get("/batches/2").body == as_opened(second.body)
     expect flo.get("/batches").json_at("items.1.canceled") == "true"
     expect [bea.get("/batches/1/lots").body, bea.get("/batches/2/lots").body] == drawn
     for (path, canceled_grams) in [("/lots/2/batches", 19), ("/ingredients/2/batches", 49)] {
@@ -945,7 +945,7 @@ test "only whoever started a batch cancels it, and only all of it" {
       expect flo.post("/batches/1/cancel", body).status() == 400
     }
 
-    expect flo.get("/batches/1").body == batch.body and remaining(bea) == [51]
+    expect flo.get("/batches/1").body == as_opened(batch.body) and remaining(bea) == [51]
   })
 }
 
@@ -1136,7 +1136,7 @@ test "a database from before there were lots keeps its batches, which can be can
 
     // It drew on no lot, so it returns nothing to one.
     _ = [add_lot(bea, 1, "A", 500), start_batch(flo, 1, 100)]
-    expect cancel(flo, 1).body == as_canceled(batch.body)
+    expect as_opened(cancel(flo, 1).body) == as_canceled(batch.body)
     expect remaining(bea) == [400] and draws_of(bea, 1) == ""
   })
 }
@@ -1245,8 +1245,9 @@ test "two ingredients swap by way of a spare bin, and earlier batches keep their
       batches.push(batch.body)
     }
 
+    warnings = ["A-1 moved, C-3 moved", "C-3 moved, Z-9 moved", "Z-9 moved", ""]
     for at, body in batches {
-      expect flo.get("/batches/{at + 1}").body == body
+      expect flo.get("/batches/{at + 1}").body == as_opened(body, warnings[at])
       expect cancel(flo, at + 1).body == as_canceled(body)
     }
 
@@ -1285,19 +1286,26 @@ test "in a database from before there were moves, an ingredient moves and a batc
   test_db.run(main, database.Migrations.steps[..39], inserts: [old_rows], () => {
     (bea, flo) = (hire("bea", :blender), old_token(2))
     old_batch = flo.get("/batches/1")
+    old_sheet = old_batch.body.replace(`,"warnings":[]`, "")
     expect old_batch.json_at("steps") == `[{"bin":"A-1","grams":49},{"bin":"C-3","grams":51}]`
     expect move_to(bea, 2, "D-7").status() == 200
     batch = start_batch(flo, 1, 100)
     expect batch.json_at("steps") == `[{"bin":"C-3","grams":51},{"bin":"D-7","grams":49}]`
 
-    for (id, bin) in [(2, "B-2"), (1, "A-1"), (2, "C-3"), (1, "D-7"), (2, "A-1")] {
+    for (id, bin, old_warnings, warnings) in [
+      (2, "B-2", "A-1 moved", "D-7 moved"),
+      (1, "A-1", "A-1 moved, C-3 moved", "C-3 moved, D-7 moved"),
+      (2, "C-3", "A-1 moved, C-3 moved", "C-3 moved, D-7 moved"),
+      (1, "D-7", "A-1 moved, C-3 moved", "C-3 moved, D-7 moved"),
+      (2, "A-1", "C-3 moved", "C-3 moved, D-7 moved"),
+    ] {
       expect move_to(bea, id, bin).status() == 200
-      expect flo.get("/batches/1").body == old_batch.body
-        and flo.get("/batches/2").body == batch.body
+      expect flo.get("/batches/1").body == as_opened(old_sheet, old_warnings)
+      expect flo.get("/batches/2").body == as_opened(batch.body, warnings)
     }
 
     expect remaining(bea) == [498, 502]
-    expect cancel(flo, 1).body == as_canceled(old_batch.body) and remaining(bea) == [549, 551]
+    expect cancel(flo, 1).body == as_canceled(old_sheet) and remaining(bea) == [549, 551]
   })
 }
 
@@ -1348,7 +1356,8 @@ test "a batch that starts as an ingredient moves keeps the steps that it was tol
     new_steps = `[{"bin":"B-2","grams":26},{"bin":"C-3","grams":25},{"bin":"D-7","grams":49}]`
     expect batch.json_at("steps") == new_steps
       or (was_first and batch.json_at("steps") == old_steps)
-    expect flo.get("/batches/{batch.int_at("id")}").body == batch.body
+    warnings = if batch.json_at("steps") == old_steps { "A-1 moved" } else { "" }
+    expect flo.get("/batches/{batch.int_at("id")}").body == as_opened(batch.body, warnings)
     expect remaining(bea) == [11]
   })
 }
@@ -1546,8 +1555,8 @@ test "admins come and go, and the floor keeps working" {
     expect shut_out(admin(), 3).body == `{"ended":[3]}`
     flo = issue(admin(), 3, "flo")
     expect ids_in(flo.get("/batches"), "id") == [2, 1]
-    expect flo.get("/batches/1").body == first_batch.body
-    expect flo.get("/batches/2").body == second_batch.body
+    expect flo.get("/batches/1").body == as_opened(first_batch.body)
+    expect flo.get("/batches/2").body == as_opened(second_batch.body)
   })
 }
 
@@ -2041,7 +2050,7 @@ fn expect_own_batches(client: TestClient, worker: Int, batches: [ModelBatch]) {
   for batch in batches {
     reply = client.get("/batches/{batch.id}")
     if batch.worker == worker {
-      expect reply.body == with_steps(batch.body, batch.amounts)
+      expect reply.body == as_opened(with_steps(batch.body, batch.amounts))
     } else {
       expect reply.status() == 404 and reply.body == missing.body
     }

@@ -271,9 +271,18 @@ def rearrange():
 
     with ThreadPoolExecutor(16) as pool:
         list(pool.map(act, range(600)))
-    assert len({each["bin"] for each in every_item(blender, "/ingredients")}) == 501
+    bin_of = {each["id"]: each["bin"] for each in every_item(blender, "/ingredients")}
+    assert len(set(bin_of.values())) == 501
+
+    def tea_of(batch, step):
+        if batch["grams"] == 100:
+            return {20: 1, 30: 2, 50: 3}[step["grams"]]
+        return int(step["bin"][2:]) if step["bin"].startswith("B-") else 501 - int(step["bin"])
+
     for batch in batches:
-        assert call(floor, f"/batches/{batch['id']}") == batch
+        left = [step["bin"] for step in batch["steps"] if bin_of[tea_of(batch, step)] != step["bin"]]
+        warnings = [{"bin": bin, "code": "moved"} for bin in left]
+        assert call(floor, f"/batches/{batch['id']}") == {**batch, "warnings": warnings}
 
 
 def shut_out_a_busy_admin():
