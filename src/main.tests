@@ -2274,12 +2274,15 @@ test "bins, lots, draws and traces follow the model, and every gram is accounted
   })
 }
 
-// Follows each batch's steps as the floor would, and looks at what's in each bin by now.
+// Follows each batch's steps as the floor would, and looks at each gram's lot and each bin as
+// they are by now.
 fn Stockroom.expect_opened(self, workers: [TestClient]) {
   for at, batch in @batches {
     var warnings = List<Text>()
     for amount in batch.amounts.sorted_by(each => batch.bins[each.id - 1][..]) {
       bin = batch.bins[amount.id - 1]
+      lots = batch.sources.map(id => @lots[id - 1])
+      if lots.any(lot => lot.tea == amount.id and lot.held) { warnings.push("{bin} held") }
       if @bins.find(bin) != amount.id - 1 { warnings.push("{bin} moved") }
     }
 
