@@ -21,7 +21,7 @@ None.
 15. Canceling a batch returns each drawn gram to the lot that it came from, just once, and can't be undone. Both traces still list the batch.
 16. A bin never holds two ingredients at once, even when requests come at the same moment.
 17. A move changes no weight, and no lot's grams.
-18. A batch, when opened, warns of exactly those steps whose tea has moved.
+18. A batch, when opened, warns of exactly those steps whose tea has moved or is held.
 
 ## Other rules
 - No role includes another. An admin can't read a recipe, though they can issue a blender's token, and a blender can't start a batch. All blenders share all blends.
@@ -42,7 +42,7 @@ None.
 - A batch draws on the lots that aren't held, smallest id first, and empties one before the next. Grams that a cancel returns to an older lot are the next to be drawn.
 - A batch that stock can't cover is refused whole. The refusal names the first short bin in the order of the steps, and no amount. `too_small` comes first.
 - A batch counts as having used its ingredients once it's started. It can be canceled at any age, with no body but `{}`. It then counts in a trace's `batch_count`, but not in its `total_grams`.
-- Holding a lot stops only later batches. A held lot can still be written off, and still takes back a canceled batch's grams. A write-off can't be undone.
+- Holding a lot stops only later batches, and warns the earlier ones that drew on it. A held lot can still be written off, and still takes back a canceled batch's grams. A write-off can't be undone.
 - A retry with an idempotency key gets the first reply as it was, even if the batch has been canceled or the ingredient moved since, or the reply is from a build that had no `canceled`.
 - Writes are saved one at a time. Paging through a list misses no row, and a trace's pages together have just the batches that its last page counts.
 

@@ -69,6 +69,7 @@ api "$FLO" /batches/3/cancel '{}'                     # a mistake, so both lots 
 # The supplier recalls HALMARI-27A. Find it, and hold it first, so that its trace can't grow.
 api "$BEA" /ingredients/1/lots                        # it's lot 1, with 96 g remaining
 api "$BEA" /lots/1/hold '{"held": true}'
+api "$FLO" /batches/2                                 # it now warns that C-3 is held
 
 # Find the batches to pull, and what else went into each.
 api "$BEA" /lots/1/batches                            # batch 2, and the canceled batch 3: 504 g in all
@@ -101,9 +102,10 @@ A batch keeps the steps that it started with, even if those bins now hold other 
 
 | A warning | What it means |
 |-|-|
+| `{"bin": "C-3", "code": "held"}` | That step drew on a lot that's now held. It gets one warning, however many are |
 | `{"bin": "C-3", "code": "moved"}` | That step's tea isn't in that bin now. The warning never names the new bin |
 
-Don't weigh a batch that has a warning. Cancel it, and start another. Warnings are in the order of the steps, and last only as long as their cause. Canceled batches have them too.
+Don't weigh a batch that has a warning. Cancel it, and start another. Warnings are in the order of the steps, with `held` before `moved`, and last only as long as their cause. Canceled batches have them too.
 
 ## When someone leaves
 Shut their account out. For a blender or a floor worker, that ends just their own token.

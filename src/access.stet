@@ -279,13 +279,16 @@ pub fn steps(staff: FloorStaff, edit tx: Tx, batch_id: Int) -> List<Step> {
     """)
 }
 
-// What has become of a step's tea. It doesn't say where the tea is now.
-pub data StepState is Row { bin: BinCode, has_moved: Bool }
+// What has become of a step's tea. It doesn't say where the tea is now, or which lot is held.
+pub data StepState is Row { bin: BinCode, is_held: Bool, has_moved: Bool }
 
 // These are in the order of the steps.
 pub fn step_states(staff: FloorStaff, edit tx: Tx, batch_id: Int) -> List<StepState> {
   tx.all<StepState>("""
-    select {step_bin} as bin, {step_bin} <> ingredient.bin as has_moved
+    select {step_bin} as bin, {step_bin} <> ingredient.bin as has_moved,
+      ingredient.id in (
+        select lot.ingredient_id from {own_draws(staff).readable()} join {Lots.rows()} on lot.id = lot_id
+        where draw.batch_id = {batch_id} and lot.held) as is_held
     from {own_weights(staff).readable()} join {Ingredients.rows()} on ingredient.id = ingredient_id
     where batch_id = {batch_id} order by 1
     """)

@@ -141,7 +141,7 @@ fn list_batches(staff: FloorStaff, paging: owned.Wanted<100>) -> Page<Batch> {
   db.page<Batch>(access.own_batches(staff), "id desc", paging.page())
 }
 
-type Cause = moved
+type Cause = held | moved
 data Warning is Json { bin: BinCode, code: Cause }
 
 // Only this reply has warnings. A write's is kept for retries, where they would go out of date.
@@ -151,6 +151,7 @@ fn open_batch(staff: FloorStaff, edit tx: Tx, id: Int) -> Opened {
   sheet = find_worksheet(staff, edit tx, id)
   var warnings = List<Warning>()
   for step in access.step_states(staff, edit tx, id) {
+    if step.is_held { warnings.push(Warning { bin: step.bin, code: :held }) }
     if step.has_moved { warnings.push(Warning { bin: step.bin, code: :moved }) }
   }
 

@@ -920,7 +920,7 @@ test "a cancel returns each gram to its own lot, once, and the traces keep the b
       expect remaining(bea) == [30, 51]
     }
 
-    expect flo.get("/batches/1").body == as_opened(as_canceled(first.body))
+    expect flo.get("/batches/1").body == as_opened(as_canceled(first.body), "A-1 held")
     expect flo.get("/batches/2").body == as_opened(second.body)
     expect flo.get("/batches").json_at("items.1.canceled") == "true"
     expect [bea.get("/batches/1/lots").body, bea.get("/batches/2/lots").body] == drawn

@@ -173,6 +173,15 @@ def keep_stock():
         lots = every_item(blender, f"/ingredients/{n}/lots")
         assert [lot["remaining_grams"] for lot in lots] == [1, 2, 1_000_000_000]
 
+    # Every one of those lots is held, and then released.
+    for held in [True, False]:
+        for draw in checked_draws(batch, shares):
+            call(blender, f"/lots/{draw['lot_id']}/hold", {"held": held})
+        began = time.time()
+        warnings = call(floor, f"/batches/{batch['id']}")["warnings"]
+        print(f"opening it, with {len(warnings)} warnings: {time.time() - began:.2f} s")
+        assert warnings == [{"bin": step["bin"], "code": "held"} for step in batch["steps"] if held]
+
     # Three bins now run short again and again.
     shares = {1: 200_000, 2: 300_000, 3: 500_000}
     call(blender, f"/blends/{blend}/versions", version_body(shares), 201)
