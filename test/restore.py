@@ -1,20 +1,25 @@
 #!/usr/bin/env python3
-"""Backs up the built server's database, shuts an admin out, and restores the backup."""
+"""Backs up the built server's database and restores it, by the very commands in README.md. No
+stored token may come back, and everything else has to."""
 import contextlib
 import json
 import os
+import pathlib
+import re
 import subprocess
 import time
 import urllib.error
 import urllib.request
 
 ADMIN = "an admin token for this script"
-BACK_UP = 'pg_dump --format=custom --file=vault.dump "$DATABASE_URL"'
-RESTORE = 'pg_restore --dbname="$DATABASE_URL" vault.dump'
+README = (pathlib.Path(__file__).parent.parent / "README.md").read_text()
+STEPS = re.findall(r"```sh\n(.*?)```", README.partition("\n## Backups\n")[2].partition("\n## ")[0], re.S)
+assert len(STEPS) == 2, "README.md has no commands for a backup and a restore"
+BACK_UP, RESTORE = STEPS
 
 
-def shell(commands):
-    subprocess.run(["sh", "-c", commands], check=True, stdout=subprocess.DEVNULL)
+def succeeds(commands):
+    return subprocess.run(["sh", "-c", commands], stdout=subprocess.DEVNULL).returncode == 0
 
 
 def sql(statement):
@@ -25,6 +30,13 @@ def sql(statement):
 # A script isn't allowed to create a database, so this stands in for a new one.
 def empty_the_database():
     sql("drop schema public cascade; create schema public")
+
+
+# This finds each table by itself, including any that's added later.
+def all_but_tokens():
+    tables = sql("select tablename from pg_tables where schemaname = 'public'")
+    rows = {name: sql(f"select to_jsonb(each) - 'token_hash' from {name} each order by 1") for name in tables}
+    return rows, sql("select sequencename, last_value from pg_sequences order by 1")
 
 
 def call(token, path, body=None, status=200):
@@ -84,11 +96,25 @@ with serving():
     recipe = call(bea, "/blends/1/versions/1")
     bea = issue(ada, 2)
 
-    shell(BACK_UP)
-    assert call(ADMIN, "/accounts/4/shut-out", {})["ended"] == [2, 4]
+    # Flo's is now a token from a build that recorded no issuers.
+    sql("update account set origin_of = null where id = 3")
+    assert succeeds(BACK_UP)
+    backed_up = all_but_tokens()
+    assert call(ADMIN, "/accounts/4/shut-out", {})["ended"] == [2, 3, 4]
 
+# A restore that goes wrong says so, and leaves nothing behind that a token could sign in to.
+in_use = all_but_tokens()
+assert not succeeds(RESTORE) and all_but_tokens() == in_use
 empty_the_database()
-shell(RESTORE)
+dump = pathlib.Path("vault.dump")
+whole = dump.read_bytes()
+dump.write_bytes(whole[:-100])
+assert not succeeds(RESTORE) and all_but_tokens() == ({}, [])
+
+dump.write_bytes(whole)
+assert succeeds(RESTORE)
+assert all_but_tokens() == backed_up
+assert sql("select id from account where token_hash is not null") == []
 
 with serving():
     for token in [bea, flo, ada]:
