@@ -22,6 +22,7 @@ None.
 16. A bin never holds two ingredients at once, even when requests come at the same moment.
 17. A move changes no weight, and no lot's grams.
 18. A batch, when opened, warns of exactly those steps whose tea has moved or is held.
+19. After a restore by README.md's steps, no earlier token works but ADMIN_TOKEN.
 
 ## Other rules
 - No role includes another. An admin can't read a recipe, though they can issue a blender's token, and a blender can't start a batch. All blenders share all blends.

@@ -121,6 +121,38 @@ A token from before issuers were recorded counts as coming from every admin, and
 2. With the new one, read every page of `GET /accounts`, and shut out each account but 1, admins first.
 3. Check that the list shows a token for account 1 alone. Then issue a new token to each person who should still have one.
 
+## Backups
+Take one at any time, even while the server runs. Move the file somewhere safe, since the next one overwrites it. It holds every recipe, so guard it as you do the database.
+
+```sh
+(umask 077 && pg_dump --format=custom --file=vault.dump "$DATABASE_URL")
+```
+
+**A restore loses everything since the backup.** Later batches are lost, so no trace lists them, and **their numbers are reused** for new ones. So are those of later accounts, ingredients, lots, blends and versions. Keep the old database if you still can, since a recall may need it.
+
+1. Stop every copy of the server, and have the floor stop weighing.
+2. Create an empty database, as with `createdb --encoding=UTF8 --owner=user vault_restored`. Point DATABASE_URL at it, here and for every copy.
+3. Run this. It restores the backup and ends every stored token, or if it fails does neither. It's the same for a backup from an older build.
+
+   ```sh
+   (umask 077 && pg_restore --no-owner --no-privileges --file=vault.sql vault.dump) &&
+     psql -X --single-transaction -v ON_ERROR_STOP=1 -f vault.sql \
+       -c 'update public.account set token_hash = null' "$DATABASE_URL" &&
+     rm vault.sql
+   ```
+
+   If your backup is plain SQL, name it vault.sql, and run just the `psql` command. After any other kind of restore, such as from a snapshot or to a point in time, run that `update` yourself **before the server starts**. Without it, people who were shut out since get back in.
+4. Start the server with today's ADMIN_TOKEN, and not an earlier one. Check that `GET /accounts` shows a token for account 1 alone.
+5. Add any accounts that were lost, and issue a token to a blender. The list may have people who have since left or been shut out, so give them none.
+6. **Before you issue the floor's tokens,** have the blender redo what was lost:
+   - Add the later ingredients, blends, versions and lots. Otherwise the floor gets an old recipe.
+   - **Redo each hold,** and each release. Otherwise the next batch can draw on a recalled lot. Find each lot by its code, since its number may have changed.
+   - **Redo each move,** until `GET /ingredients` matches the real bins. Otherwise the floor is sent to the wrong tea, with no warning.
+   - Redo each write-off, and write off what the lost batches used. Otherwise batches draw on tea that's gone.
+7. Issue the other tokens. Have floor staff discard any steps from before the restore, since a number may now mean another batch, and cancel again any batch that they had canceled since the backup.
+
+An ordinary restart or upgrade ends no token.
+
 ## How sure it is
 **Proved,** about recipes and weights (src/recipe.stet, src/weighing.stet, src/leftovers.stet and src/batches.stet):
 - A recipe passes its check exactly when it totals 100%, meets its origin claim, repeats no ingredient and has at most 500 of them.

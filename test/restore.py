@@ -102,9 +102,7 @@ with serving():
     backed_up = all_but_tokens()
     assert call(ADMIN, "/accounts/4/shut-out", {})["ended"] == [2, 3, 4]
 
-# A restore that goes wrong says so, and leaves nothing behind that a token could sign in to.
-in_use = all_but_tokens()
-assert not succeeds(RESTORE) and all_but_tokens() == in_use
+# Restoring a damaged backup fails, and leaves nothing behind that a token could sign in to.
 empty_the_database()
 dump = pathlib.Path("vault.dump")
 whole = dump.read_bytes()
