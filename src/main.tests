@@ -692,6 +692,55 @@ test "a lot is held and released, and can be written off either way" {
   })
 }
 
+fn with_key(client: TestClient, key: Str) -> TestClient {
+  client.with_header("idempotency-key", key)
+}
+
+fn is_stale(reply: Reply) -> Bool {
+  reply.status() == 409 and reply.text_at("code") == "stale_key" and reply.contains("use a new key")
+}
+
+fn is_held(blender: TestClient, lot_id: Int) -> Bool {
+  blender.get("/ingredients/1/lots").json_at("items.{lot_id - 1}.held") == "true"
+}
+
+test "a repeated hold or release gets 200 only while it stands" {
+  with_server(() => {
+    (bea, _) = set_up_strong_assam()
+    first = hold(with_key(bea, "hold-1"), 1, true)
+    again = hold(with_key(bea, "hold-1"), 1, true)
+    expect first.status() == 200 and first.json_at("held") == "true"
+    expect again.status() == 200 and again.body == first.body
+
+    expect hold(with_key(bea, "release-1"), 1, false).status() == 200
+    expect is_stale(hold(with_key(bea, "hold-1"), 1, true)) and not is_held(bea, 1)
+    expect hold(with_key(bea, "hold-2"), 1, true).status() == 200
+    expect is_stale(hold(with_key(bea, "release-1"), 1, false)) and is_held(bea, 1)
+    expect hold(with_key(bea, "release-2"), 1, false).status() == 200 and not is_held(bea, 1)
+  })
+}
+
+test "a key still belongs to one request, on any route" {
+  with_server(() => {
+    (bea, _) = set_up_strong_assam()
+    (holder, writer, owner) = (with_key(bea, "a"), with_key(bea, "b"), with_key(admin(), "a"))
+    expect hold(holder, 1, true).status() == 200 and write_off(writer, 1, 1).status() == 200
+    expect shut_out(owner, 3).status() == 200
+    rows = stored_rows()
+    for reply in [
+      hold(holder, 1, false),
+      hold(holder, 2, true),
+      write_off(holder, 1, 1),
+      hold(writer, 1, false),
+      shut_out(owner, 2),
+    ] {
+      expect reply.status() == 409 and reply.text_at("code") == "key_reused"
+    }
+
+    expect stored_rows() == rows
+  })
+}
+
 test "a malformed lot, hold or write-off gets 400, and an unknown id gets 404" {
   with_server(() => {
     bea = set_up_breakfast()
@@ -1625,6 +1674,21 @@ test "a retry of a shut-out is told who lost a token, even if the first reply wa
     owner = admin().with_header("idempotency-key", "k")
     _ = simulate(only: [:lost_reply], () => shut_out(owner, 2))
     expect shut_out(owner, 2).body == `{"ended":[2,3]}`
+  })
+}
+
+test "a repeated shut-out gets 200 only while it stands" {
+  with_server(() => {
+    _ = set_up_strong_assam()
+    for _ in 0..2 {
+      reply = shut_out(with_key(admin(), "out-1"), 3)
+      expect reply.status() == 200 and reply.body == `{"ended":[3]}`
+    }
+
+    flo = issue(admin(), 3, "flo")
+    expect is_stale(shut_out(with_key(admin(), "out-1"), 3)) and is_let_in(flo)
+    reply = shut_out(with_key(admin(), "out-2"), 3)
+    expect reply.status() == 200 and reply.body == `{"ended":[3]}` and not is_let_in(flo)
   })
 }
 
