@@ -1839,6 +1839,7 @@ test "shutting an account out ends its token and those that come from it, and no
       })
     }
 
+    var done = List<ModelShutOut>()
     for spell in spells {
       for (turn, account) in spell.issued {
         by = admin_for(turn, tokens)
@@ -1855,9 +1856,12 @@ test "shutting an account out ends its token and those that come from it, and no
         })
       }
 
+      expect_repeats(done, tokens)
       expect_tokens(tokens)
       (turn, leaver) = spell.shut_out
-      reply = shut_out(admin_for(turn, tokens).client, leaver)
+      by = admin_for(turn, tokens)
+      reply = shut_out(with_key(by.client, "key {done.size}"), leaver)
+      done.push(ModelShutOut { by: by.account, leaver, body: reply.body })
       var ended = List<Int>()
       for edit token in tokens {
         if token.works and (token.account == leaver or token.comes_from.has(leaver)) {
@@ -1870,6 +1874,22 @@ test "shutting an account out ends its token and those that come from it, and no
       expect reply.status() == 200 and reply.json_at("ended") == json.encode(ended.sorted())
     }
   })
+}
+
+data ModelShutOut { by: Int, leaver: Int, body: Text }
+
+// Each admin who has a token, even a newer one, sends their earlier shut-outs again.
+fn expect_repeats(done: [ModelShutOut], tokens: [ModelToken]) {
+  working = tokens.filter(token => token.works)
+  for at, first in done {
+    by = working.first_where(token => token.account == first.by) else continue
+    reply = shut_out(with_key(by.client, "key {at}"), first.leaver)
+    if working.any(token => token.account == first.leaver or token.comes_from.has(first.leaver)) {
+      expect is_stale(reply)
+    } else {
+      expect reply.status() == 200 and reply.body == first.body
+    }
+  }
 }
 
 fn expect_tokens(tokens: [ModelToken]) {
@@ -2214,8 +2234,15 @@ data Drawing {
   canceled: Bool = false,
 }
 
+data ModelHold { lot_id: Int, held: Bool, body: Text }
+
 // `bins` has each tea's, in order of id.
-data Stockroom { bins: List<Text>, lots: List<ModelLot> = [], batches: List<Drawing> = [] }
+data Stockroom {
+  bins: List<Text>,
+  lots: List<ModelLot> = [],
+  batches: List<Drawing> = [],
+  holds: List<ModelHold> = [],
+}
 
 fn Stockroom.left_in(self, lot_id: Int) -> Int {
   lot = @lots[lot_id - 1]
@@ -2280,7 +2307,9 @@ fn Stockroom.do_chore(edit self, chore: Chore, blender: TestClient, workers: [Te
     :hold(turn, held) => {
       id = turn % @lots.size + 1
       @lots[id - 1].held = held
-      expect hold(blender, id, held).status() == 200
+      reply = hold(with_key(blender, "key {@holds.size}"), id, held)
+      expect reply.status() == 200
+      @holds.push(ModelHold { lot_id: id, held, body: reply.body })
     }
     :write_off(turn, grams) => {
       id = turn % @lots.size + 1
@@ -2317,6 +2346,7 @@ test "bins, lots, draws and traces follow the model, and every gram is accounted
     for shift in shifts {
       for chore in shift.chores { room.do_chore(chore, bea, workers) }
       if shift.move is some((tea, shelf)) { room.move(tea, first_bins[shelf], bea) }
+      room.expect_repeats(bea)
       room.expect_opened(workers)
       reply = start_batch(workers[shift.worker], 1, shift.size)
       amounts = model_amounts(shares, 0, shift.size) else {
@@ -2336,6 +2366,21 @@ test "bins, lots, draws and traces follow the model, and every gram is accounted
     room.expect_shown(bea)
     expect_every_gram(bea)
   })
+}
+
+// Sends every hold and release so far again.
+fn Stockroom.expect_repeats(self, blender: TestClient) {
+  rows = stored_rows()
+  for at, first in @holds {
+    reply = hold(with_key(blender, "key {at}"), first.lot_id, first.held)
+    if @lots[first.lot_id - 1].held == first.held {
+      expect reply.status() == 200 and reply.body == first.body
+    } else {
+      expect is_stale(reply)
+    }
+  }
+
+  expect stored_rows() == rows
 }
 
 // Follows each batch's steps as the floor would, and looks at each gram's lot and each bin as
