@@ -22,7 +22,8 @@ None.
 16. A bin never holds two ingredients at once, even when requests come at the same moment.
 17. A move changes no weight, and no lot's grams.
 18. A batch, when opened, warns of exactly those steps whose tea has moved or is held.
-19. After a restore by README.md's steps, no earlier token works but ADMIN_TOKEN.
+19. A 200 for a hold, a release or a shut-out means that it's in force.
+20. After a restore by README.md's steps, no earlier token works but ADMIN_TOKEN.
 
 ## Other rules
 - No role includes another. An admin can't read a recipe, though they can issue a blender's token, and a blender can't start a batch. All blenders share all blends.
@@ -44,7 +45,8 @@ None.
 - A batch that stock can't cover is refused whole. The refusal names the first short bin in the order of the steps, and no amount. `too_small` comes first.
 - A batch counts as having used its ingredients once it's started. It can be canceled at any age, with no body but `{}`. It then counts in a trace's `batch_count`, but not in its `total_grams`.
 - Holding a lot stops only later batches, and warns the earlier ones that drew on it. A held lot can still be written off, and still takes back a canceled batch's grams. A write-off can't be undone.
-- A retry with an idempotency key gets the first reply as it was, even if the batch has been canceled or the ingredient moved since, or the reply is from a build that had no `canceled`.
+- A repeated hold, release or shut-out goes by how things are now, and not by what has happened since. So a lot that was released and held again lets the first hold's repeat have its 200, with the lot's grams as they were then.
+- Any other retry with an idempotency key gets the first reply as it was, even if the batch has been canceled or the ingredient moved since, or the reply is from a build that had no `canceled`.
 - Writes are saved one at a time. Paging through a list misses no row, and a trace's pages together have just the batches that its last page counts.
 
 ## Known limits

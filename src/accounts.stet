@@ -10,6 +10,7 @@ import server/row
 import server/verbs { Verbs }
 import ./access { Admin, Role }
 import ./names { Name }
+import ./standing
 
 pub fn add_routes(edit router: http.Router<access.Bearer>) {
   claim before http.Router.adds(_, route, _) { route.entry is :staff }
@@ -19,7 +20,7 @@ pub fn add_routes(edit router: http.Router<access.Bearer>) {
 
   // A token is never stored, so a retry can't be sent the same one. It gets a new one.
   router.change("POST /accounts/:id/token", replace_token, key: :ignored)
-  router.change("POST /accounts/:id/shut-out", shut_out)
+  standing.change(edit router, "POST /accounts/:id/shut-out", shut_out, shut_out_stands)
 }
 
 data NewAccount is Json { name: Name, role: Role }
@@ -97,14 +98,27 @@ data ShutOut is Json { ended: List<Int> }
 
 fn shut_out(admin: Admin, edit tx: Tx, id: Int) -> ShutOut {
   refuse_first_admin(id)
+  to_end = tokens_to_end(admin, edit tx, id)
+  ended = tx.execute_all<Int>("update {to_end} set token_hash = null returning id")
+  ShutOut { ended: ended.sorted() }
+}
+
+fn shut_out_stands(admin: Admin, edit tx: Tx, id: Int) -> Bool {
+  to_end = tokens_to_end(admin, edit tx, id)
+  tx.one<Int>("select id from {to_end} limit 1") is none
+}
+
+// Returns the accounts whose tokens would end if this one were shut out now.
+fn tokens_to_end(
+  admin: Admin,
+  edit tx: Tx,
+  id: Int,
+) -> sql.Writable<access.Accounts, sql.Everyone> {
   accounts = access.accounts(admin)
   role = error.found(tx.one<Role>("select role from {accounts} where id = {id}"))
-  ended = tx.execute_all<Int>("""
-    update {accounts} set token_hash = null
-    where token_hash is not null and (id = {id} or case
+  accounts.where("""
+    token_hash is not null and (id = {id} or case
       when origin_of = token_hash and not from_every_admin then {id} = any(from_admins)
       else {role == :admin} end)
-    returning id
     """)
-  ShutOut { ended: ended.sorted() }
 }

@@ -12,11 +12,12 @@ import ./access { Blender, Lots }
 import ./ingredients { Ingredient }
 import ./names { Name }
 import ./recipe { BatchGrams }
+import ./standing
 
 pub fn add_routes(edit router: http.Router<access.Bearer>) {
   router.change("POST /ingredients/:id/lots", add_lot)
   router.query("GET /ingredients/:id/lots", list_lots)
-  router.change("POST /lots/:id/hold", hold_lot)
+  standing.change(edit router, "POST /lots/:id/hold", hold_lot, hold_stands)
   router.change("POST /lots/:id/write-off", write_off)
 }
 
@@ -53,6 +54,10 @@ fn hold_lot(blender: Blender, edit tx: Tx, id: Int, hold: Hold) -> Lot {
       "update {access.lots(blender)} set held = {hold.held} where id = {id} returning *"
     )
   )
+}
+
+fn hold_stands(blender: Blender, edit tx: Tx, id: Int, hold: Hold) -> Bool {
+  error.found(tx.find<Lot>(access.lots(blender), id)).held == hold.held
 }
 
 data WriteOff is Json { grams: BatchGrams }

@@ -720,6 +720,36 @@ test "a repeated hold or release gets 200 only while it stands" {
   })
 }
 
+// This runs many times, and holds up a different one of the server's calls each time.
+test "a repeated hold that races a release never holds the lot again" {
+  set_time_limit(5m)
+  with_server(() => {
+    ((bea, _), ben) = (set_up_strong_assam(), hire("ben", :blender))
+    first = hold(with_key(bea, "k"), 1, true)
+    (released, (was_held, again)) = simulate(
+      only: [:slow],
+      () => tasks.all(
+        () => with_retry(() => hold(ben, 1, false)),
+        () => after(100ms, () => {
+          was_held = test_db.rows("select id from lot where held").size == 1
+          var reply = hold(with_key(bea, "k"), 1, true)
+
+          // A repeat that's rolled back can't say that nothing was done, so on any route it may get
+          // this in place of 503.
+          while reply.status() == 503 or reply.contains("it may have been done") {
+            reply = hold(with_key(bea, "k"), 1, true)
+          }
+
+          (was_held, reply)
+        }),
+      ),
+    )
+
+    expect is_stale(again) or (was_held and again.body == first.body)
+    expect released.status() == 200 and not is_held(bea, 1)
+  })
+}
+
 test "a key still belongs to one request, on any route" {
   with_server(() => {
     (bea, _) = set_up_strong_assam()
@@ -782,6 +812,7 @@ test "only blenders reach lots" {
           add_lot(client, id, "B", 600),
           client.get("/ingredients/{id}/lots"),
           hold(client, id, true),
+          client.post("/lots/{id}/hold", " ".repeat(70_000)),
           write_off(client, id, 1),
           client.get("/lots/{id}/batches"),
           client.get("/batches/{id}/lots"),
