@@ -1708,6 +1708,22 @@ test "a retry of a shut-out is told who lost a token, even if the first reply wa
   })
 }
 
+test "a shut-out and a request for a token take an empty object or no body, and nothing else" {
+  with_server(() => {
+    (bea, _) = set_up_strong_assam()
+    for body in [`{"dry_run": true}`, "nonsense", "null", "[]", `""`, " ", `{}{}`] {
+      for action in ["shut-out", "token"] {
+        expect admin().post("/accounts/2/{action}", body).status() == 400 and is_let_in(bea)
+      }
+    }
+
+    for body in ["", `{}`, " \{ }\n"] {
+      expect admin().post("/accounts/3/token", body).status() == 201
+      expect admin().post("/accounts/3/shut-out", body).body == `{"ended":[3]}`
+    }
+  })
+}
+
 test "a repeated shut-out gets 200 only while it stands" {
   with_server(() => {
     _ = set_up_strong_assam()
