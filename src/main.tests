@@ -1773,11 +1773,29 @@ fn stored_rows() -> List<List<Text?>> {
     """)
 }
 
+fn Write.set_up(self, caller: TestClient) {
+  if self is :hold | :write_off { _ = add_lot(caller, 1, "A", 100) }
+  if self is :cancel { _ = start_batch(caller, 1, 100) }
+}
+
+test "no write goes ahead with a body that it doesn't wholly understand" {
+  write = each(Write.all)
+  with_server(() => {
+    (_, caller) = (set_up_breakfast(), hire("lee", write.role))
+    write.set_up(caller)
+    rows = stored_rows()
+    with_extra = (`{"dry_run":true,` + write.body[1..]).replace(",}", "}")
+    for body in [with_extra, "[{write.body}]", write.body + write.body, "nonsense", "null"] {
+      expect caller.post(write.path, body).status() == 400 and stored_rows() == rows
+    }
+
+    expect caller.post(write.path, write.body).status() == write.status
+  })
+}
+
 // The write is held up by its own body, and then by each of the server's calls in turn.
 fn Write.race(self, leaver: TestClient, end_token: fn()) -> Reply {
-  if self is :hold | :write_off { _ = add_lot(leaver, 1, "A", 100) }
-  if self is :cancel { _ = start_batch(leaver, 1, 100) }
-
+  @set_up(leaver)
   slow_leaver = leaver.with_slow_body(each(0s, 1s))
   (reply, rows_then) = simulate(
     only: [:slow],
