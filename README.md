@@ -34,8 +34,8 @@ api "$BEA" /ingredients/1/batches                    # 51 g in all, in one batch
 |-|-|-|
 | admin | `POST /accounts` | Adds an `admin`, a `blender` or a `floor` account |
 | admin | `GET /accounts` | Lists each account's `id`, `name`, `role` and `has_token`, and `token_issued_by` if it has a token whose issuer is known |
-| admin | `POST /accounts/:id/token` | Issues a token, and ends the account's last one. Account 1 gets 409, since its token is ADMIN_TOKEN |
-| admin | `POST /accounts/:id/shut-out` | Ends the account's token and every token that comes from it, and lists their accounts in `ended`. Account 1 gets 409 |
+| admin | `POST /accounts/:id/token` | Issues a token, and ends the account's last one. The body is `{}`, or is left out. Account 1 gets 409, since its token is ADMIN_TOKEN |
+| admin | `POST /accounts/:id/shut-out` | Ends the account's token and every token that comes from it, and lists their accounts in `ended`. The body is `{}`, or is left out. Account 1 gets 409 |
 | blender | `POST`, `GET /ingredients` | Adds or lists ingredients |
 | blender | `POST /ingredients/:id/move` | Moves it to another `bin`, for batches that start from then on. A bin that holds another ingredient gets 409 `bin_taken` |
 | blender | `GET /ingredients/:id/batches` | Lists the batches that used it, with the grams in each and in all |

@@ -50,6 +50,13 @@ fn list_accounts(admin: Admin, paging: owned.Wanted<100>) -> Page<Account> {
   db.page<Account>(listed, "id", paging.page())
 }
 
+// Ending a token can't be undone, so a body that asks for anything more is refused.
+type NoOptions = http.TextBody where has_no_options(it.text)
+
+fn has_no_options(body: Str) -> Bool {
+  body.is_empty() or json.try_decode<Map<Text, Bool>>(body) is some(options) and options.is_empty()
+}
+
 fn refuse_first_admin(id: Int) {
   if id == access.admin_id {
     fail error.conflict("change ADMIN_TOKEN to replace this token", code: "token_is_a_setting")
@@ -80,7 +87,7 @@ fn origin_of_caller(admin: Admin, edit tx: Tx) -> Origin {
 }
 
 // The account's last token stops working. `must_change` fails with 404 if no row matches.
-fn replace_token(admin: Admin, edit tx: Tx, id: Int) -> http.Response {
+fn replace_token(admin: Admin, edit tx: Tx, id: Int, _: NoOptions) -> http.Response {
   refuse_first_admin(id)
   issuer_id = admin.bearer().account_id
   origin = origin_of_caller(admin, edit tx).passed_on_by(issuer_id)
@@ -96,14 +103,14 @@ fn replace_token(admin: Admin, edit tx: Tx, id: Int) -> http.Response {
 
 data ShutOut is Json { ended: List<Int> }
 
-fn shut_out(admin: Admin, edit tx: Tx, id: Int) -> ShutOut {
+fn shut_out(admin: Admin, edit tx: Tx, id: Int, _: NoOptions) -> ShutOut {
   refuse_first_admin(id)
   to_end = tokens_to_end(admin, edit tx, id)
   ended = tx.execute_all<Int>("update {to_end} set token_hash = null returning id")
   ShutOut { ended: ended.sorted() }
 }
 
-fn shut_out_stands(admin: Admin, edit tx: Tx, id: Int) -> Bool {
+fn shut_out_stands(admin: Admin, edit tx: Tx, id: Int, _: NoOptions) -> Bool {
   to_end = tokens_to_end(admin, edit tx, id)
   tx.one<Int>("select id from {to_end} limit 1") is none
 }
