@@ -697,7 +697,10 @@ fn with_key(client: TestClient, key: Str) -> TestClient {
 }
 
 fn is_stale(reply: Reply) -> Bool {
-  reply.status() == 409 and reply.text_at("code") == "stale_key" and reply.contains("use a new key")
+  reply.status() == 409
+    and reply.text_at("code") == "stale_key"
+    and reply.contains("use a new key")
+    and not reply.contains("x-partly-done")
 }
 
 fn is_held(blender: TestClient, lot_id: Int) -> Bool {

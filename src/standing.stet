@@ -32,11 +32,12 @@ pub fn change<W: Caller<Bearer>, A: record of Input, R: row_ids.Searchable + ver
       if not response.is_repeat { return response }
 
       // Admitting the caller again waits for a turn, so no write is under way while this looks.
-      still_stands =
-        db.transaction(tx => stands(admit<W>(call, edit tx), edit tx, ..call.inputs<A>()))
-      if not still_stands {
-        fail error.conflict("that no longer stands, so use a new key", code: "stale_key")
-      }
+      // It fails inside the transaction, since a refusal after a commit is marked as partly done.
+      db.transaction(tx => {
+        if not stands(admit<W>(call, edit tx), edit tx, ..call.inputs<A>()) {
+          fail error.conflict("that no longer stands, so use a new key", code: "stale_key")
+        }
+      })
 
       response
     },
