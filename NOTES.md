@@ -53,5 +53,9 @@ None.
 The owner has accepted these.
 - Floor staff can divide a step's grams by the batch's size, and so learn each bin's share. The secret is what each bin holds.
 - Blenders choose the bin codes, which are painted on real bins, and are trusted not to spell names in them.
-- Regions are typed, so `Sri  Lanka` with two spaces isn't `Sri Lanka`, and nor is `RİZE` the same as `Rize`. That can refuse a true claim, but never lets a false one through.
+- Regions are typed, so `Sri  Lanka` with two spaces isn't `Sri Lanka`, and nor is `RİZE` the same as `Rize`. That can refuse a true claim. And `ß` counts as `ss`, so `Aßling` meets a claim about `Assling`, which can let a false one through.
 - Floor staff can work out how much is in stock, by trying sizes and canceling the batches that start. They can look in the bins anyway.
+- An idempotency key lasts a day. A later retry is done again.
+- Only its starter can cancel a batch. Canceling one that was really made misleads later traces, since its grams go back to lots that no longer have them.
+- A lot can't be corrected or taken back, even if its code or its ingredient is wrong.
+- A frozen copy of the server holds up the others' writes.

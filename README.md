@@ -54,7 +54,7 @@ api "$BEA" /ingredients/1/batches                    # 51 g in all, in one batch
 
 A list has `items`, and a `next` to pass as `?after=` if there are more. Malformed input gets 400. A refused version or batch gets 422, with the `code` `wrong_total`, `claim_not_met`, `repeated_ingredient`, `unknown_ingredient`, `too_many_lines` or `too_small`. A batch or a write-off that stock can't cover gets 409 `out_of_stock`. NOTES.md has the limits.
 
-To retry a write safely, send an `idempotency-key` header. A repeat changes nothing, and gets the first reply. But a repeated hold, release or shut-out only gets that while what it asked for stands: the lot's `held` is as asked, or there's no token that the shut-out would end now. Otherwise it gets 409 `stale_key`, and has to be sent with a new key.
+To retry a write safely, send an `idempotency-key` header. A repeat changes nothing, and gets the first reply. But a repeated hold, release or shut-out only gets that while what it asked for stands: the lot's `held` is as asked, or there's no token that the shut-out would end now. Otherwise it gets 409 `stale_key`, and has to be sent with a new key. **A key lasts a day, and a later retry is done again,** so it can start a second batch or repeat a write-off.
 
 Each weight starts as its exact share, rounded down. Leftover grams go to the largest remainders, but to the claimed region's first if it needs them. So rounding never breaks a claim, and a batch is only too small if that leaves an ingredient with 0 g.
 
