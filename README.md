@@ -195,10 +195,14 @@ An ordinary restart or upgrade ends no token.
 - That a trace finds each batch of an ingredient once, with the grams that the floor was told, against the same model.
 - That every gram of a lot is accounted for, that a cancel returns each gram to its lot once, and that both traces show this. Generated histories are compared with a plain model, and two real servers are sent 1,200 writes to stock, 16 at a time. The database doesn't check this sum, since each batch would have to add up all of its lots' draws again.
 - That a move takes any free bin, changes no lot's grams, and is followed by later batches and by `out_of_stock`, while earlier batches are shown as they were. The same histories have moves in them, and moves race each other and batches, in simulations and on two real servers.
+- That an opened batch warns of exactly the steps whose tea has moved or is held. Every batch in those histories is opened again and again, and compared with the model.
 - That floor staff never see a lot's code. For two lots that differ only in their codes, every route's replies are compared.
 - That the routes check, load, save and show the right rows, and match regions by name.
 - Sign-in, and which role each route asks for.
 - That only an account's newest token works, and that a write which races the end of its token is saved before that or not at all.
 - That shutting an account out ends its token and those that come from it, and no other, and that the list of accounts shows this. Generated histories, which begin with old tokens, are compared with a plain model.
 - That no list gains a row behind one that it has shown, however slow a write is.
+- That a 200 for a hold, a release or a shut-out means that it's in force. The histories of stock and of tokens repeat each earlier one, and a repeat races a release.
+- That each write refuses a body that it doesn't wholly understand, and saves nothing.
+- That a restore ends every stored token, and keeps everything else. A script runs the commands under Backups, and needs Postgres's `pg_dump`, `pg_restore` and `psql`. The server can't tell that it has been restored, so this holds only if you follow those steps.
 - Retries, and simultaneous writes.

@@ -100,6 +100,9 @@ with serving():
     sql("update account set origin_of = null where id = 3")
     assert succeeds(BACK_UP)
     backed_up = all_but_tokens()
+    call(bea, "/ingredients/1/move", {"bin": "Z-9"})
+    call(bea, "/lots/3/hold", {"held": True})
+    assert call(flo, "/batches/1")["warnings"] == [{"bin": "G-1", "code": "moved"}, {"bin": "G-3", "code": "held"}]
     assert call(ADMIN, "/accounts/4/shut-out", {})["ended"] == [2, 3, 4]
 
 # Restoring a damaged backup fails, and leaves nothing behind that a token could sign in to.
