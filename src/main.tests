@@ -1,50 +1,25 @@
 // These tests run the real server beside an empty database, on a simulated network and clock.
 import json
-import keys { FakeKeys }
 import sql
 import tasks
 import server/access_test { Customer }
 import server/db { Schema }
-import server/scenarios { Reply, TestClient, anonymous, as_user }
+import server/scenarios { Reply, TestClient, anonymous }
 import server/test_db
 import server/two_worlds
 import ./recipe
+import ./scenes/helpers {
+  Turn, Write, add_account, add_blend, add_ingredient, add_lot, add_version, admin, admin_token,
+  after, as_canceled, as_opened, bins, cancel, draws_of, expect_every_gram, grams_in, hire, hold,
+  ids_in, is_let_in, is_short, is_stale, is_taken, issue, move_to, old_token, refusal_of, remaining,
+  set_up_breakfast, set_up_strong_assam, shut_out, start_batch, stock_shelves, stored_rows,
+  too_small, totals_in, version_body, warnings_json, with_key, with_retry, with_server, with_token,
+  write_off,
+}
 
 with scenarios
 
-const admin_token: Str = "the admin's token for tests"
-
-// The test database accepts any client, so its password is empty.
-with Keys, KeyChecks =
-  FakeKeys.with_keys([("DATABASE_URL", "".bytes), ("ADMIN_TOKEN", admin_token.bytes)])
-
-fn with_server(scene: fn()) { test_db.run(main, database.Migrations.steps, scene) }
-
-fn after<R>(delay: Duration, act: fn() -> R) -> R {
-  _ = tasks.sleep(delay)
-  act()
-}
-
 // ## Accounts
-
-fn with_token(name: Str, token: Str) -> TestClient {
-  as_user(name).with_header("authorization", "Bearer {token}")
-}
-
-fn admin() -> TestClient { with_token("admin", admin_token) }
-
-fn add_account(by: TestClient, name: Str, role: Role) -> Int {
-  body = json.object().text("name", name).text("role", role.name).finish()
-  by.post("/accounts", body).int_at("id")
-}
-
-fn issue(by: TestClient, id: Int, name: Str) -> TestClient {
-  with_token(name, by.post("/accounts/{id}/token", "").text_at("token"))
-}
-
-fn hire(name: Str, role: Role) -> TestClient {
-  issue(admin(), add_account(admin(), name, role), name)
-}
 
 test "only an admin hands out tokens, and a new token ends the last one" {
   with_server(() => {
@@ -70,7 +45,7 @@ test "the first admin isn't issued a token, since that couldn't end ADMIN_TOKEN"
 test "a token that an older build issued to the first admin stops working" {
   older_steps = database.Migrations.steps[..25]
   stored: Sql = "update account set token_hash = sha256('an old token, from an older build')"
-  test_db.run(main, older_steps, inserts: [stored], () => {
+  test_db.run(main, older_steps, settings: ["ADMIN_TOKEN={admin_token}"], inserts: [stored], () => {
     expect with_token("old", "an old token, from an older build").get("/blends").status() == 401
     expect admin().get("/blends").status() == 403
     expect refusal_of("update account set token_hash = 'x'").contains("has_no_stored_token")
@@ -137,11 +112,6 @@ test "only an admin lists accounts, a page at a time, and sees no token" {
 
 // ## Ingredients
 
-fn add_ingredient(client: TestClient, name: Str, region: Str, bin: Str) -> Reply {
-  body = json.object().text("name", name).text("region", region).text("bin", bin).finish()
-  client.post("/ingredients", body)
-}
-
 test "only a blender adds an ingredient, and a bin holds just one" {
   with_server(() => {
     bea = hire("bea", :blender)
@@ -180,13 +150,6 @@ test "the route and the database agree on what a bin code is" {
   })
 }
 
-// The ingredients get the ids 1, 2 and 3. Their bins are in another order.
-fn stock_shelves(blender: TestClient) {
-  expect add_ingredient(blender, "Halmari Gold", "Assam", "C-3").status() == 201
-  expect add_ingredient(blender, "Uva Highlands", "Ceylon", "A-1").status() == 201
-  expect add_ingredient(blender, "Mangalam Tips", "ASSAM", "B-2").status() == 201
-}
-
 test "blenders share one list of ingredients, a page at a time" {
   with_server(() => {
     stock_shelves(hire("bea", :blender))
@@ -201,10 +164,6 @@ test "blenders share one list of ingredients, a page at a time" {
 
 // ## Blends
 
-fn add_blend(blender: TestClient, name: Str) -> Int {
-  blender.post("/blends", json.object().text("name", name).finish()).int_at("id")
-}
-
 test "only blenders add and list blends" {
   with_server(() => {
     (bea, flo) = (hire("bea", :blender), hire("flo", :floor))
@@ -216,36 +175,6 @@ test "only blenders add and list blends" {
 }
 
 // ## Versions
-
-// The percentages are text, so that a test can send any JSON.
-fn version_body(lines: [(Int, Str)], origin_claim: (Str, Str)? = none) -> Text {
-  items = lines.map(((id, percent)) => `{"ingredient_id":` + "{id}" + `,"percent":` + percent + "}")
-  var body = `{"lines":[` + items.join(",") + "]"
-  if origin_claim is some((region, percent)) {
-    body += `,"origin_claim":{"region":` + json.quote(region) + `,"min_percent":` + percent + "}"
-  }
-
-  body + "}"
-}
-
-fn add_version(
-  client: TestClient,
-  blend_id: Int,
-  lines: [(Int, Str)],
-  origin_claim: (Str, Str)? = none,
-) -> Reply {
-  client.post("/blends/{blend_id}/versions", version_body(lines, origin_claim))
-}
-
-// Blend 1 has one version, which only just meets its claim. Returns its blender.
-fn set_up_breakfast() -> TestClient {
-  bea = hire("bea", :blender)
-  stock_shelves(bea)
-  id = add_blend(bea, "Halmari Breakfast")
-  expect add_version(bea, id, [(1, "25.1"), (2, "49.6"), (3, "25.3")], ("Assam", "50.4")).status()
-    == 201
-  bea
-}
 
 test "a version reads back as it was accepted, whatever comes after it" {
   with_server(() => {
@@ -312,15 +241,6 @@ test "versions that are added at once each get their own number" {
   })
 }
 
-// Sends a statement straight to the database, and returns why it was refused.
-fn refusal_of(statement: sql.Statement) -> Text {
-  with db.Pool = db.new_pool(), db.Db = test_db.of_scene() {
-    db.transaction(tx => tx.execute(statement)) catch e { return e.operator_message() }
-  }
-
-  "nothing refused it"
-}
-
 test "the database itself refuses a flawed version, or a change to one" {
   with_server(() => {
     _ = set_up_breakfast()
@@ -350,14 +270,6 @@ test "the database itself refuses a flawed version, or a change to one" {
 }
 
 // ## Batches
-
-fn start_batch(client: TestClient, blend_id: Int, grams: Int) -> Reply {
-  client.post("/batches", json.object().int("blend_id", blend_id).int("grams", grams).finish())
-}
-
-fn grams_in(batch: Reply) -> List<Int> {
-  List.filled_by(batch.int_at("steps.size"), at => batch.int_at("steps.{at}.grams"))
-}
 
 test "a batch's steps are bins and whole grams, which honor the claim" {
   with_server(() => {
@@ -400,9 +312,6 @@ test "a new batch uses the newest version, and an old one keeps its steps" {
     expect flo.get("/batches").int_at("items.0.id") == 2
   })
 }
-
-const too_small: Str =
-  `{"error":"that batch is too small to weigh in whole grams","code":"too_small"}`
 
 test "a refused batch isn't recorded" {
   with_server(() => {
@@ -602,17 +511,6 @@ test "an ingredient is traced across blends, versions and staff" {
   })
 }
 
-// Postgres rolls back a transaction that's held up for 3 s, and its caller gets 503.
-fn with_retry(request: fn() -> Reply) -> Reply {
-  var reply = request()
-  while reply.status() == 503 { reply = request() }
-  reply
-}
-
-fn ids_in(page: Reply, field: Str) -> List<Int> {
-  List.filled_by(page.int_at("items.size"), at => page.int_at("items.{at}.{field}"))
-}
-
 // This runs many times, and holds up a different one of the server's calls each time.
 test "a trace's pages have every batch that it counts, even one that was slow to save" {
   set_time_limit(5m)
@@ -638,19 +536,6 @@ test "a trace's pages have every batch that it counts, even one that was slow to
 }
 
 // ## Lots
-
-fn add_lot(client: TestClient, ingredient_id: Int, code: Str, grams: Int) -> Reply {
-  body = json.object().text("code", code).int("grams", grams).finish()
-  client.post("/ingredients/{ingredient_id}/lots", body)
-}
-
-fn hold(client: TestClient, lot_id: Int, held: Bool) -> Reply {
-  client.post("/lots/{lot_id}/hold", json.object().put("held", held).finish())
-}
-
-fn write_off(client: TestClient, lot_id: Int, grams: Int) -> Reply {
-  client.post("/lots/{lot_id}/write-off", json.object().int("grams", grams).finish())
-}
 
 test "blenders add an ingredient's lots, and list them a page at a time" {
   with_server(() => {
@@ -690,17 +575,6 @@ test "a lot is held and released, and can be written off either way" {
     expect released.status() == 200 and released.body == emptied.body.replace("true", "false")
     expect bea.get("/ingredients/1/lots").json_at("items") == "[{released.body},{other.body}]"
   })
-}
-
-fn with_key(client: TestClient, key: Str) -> TestClient {
-  client.with_header("idempotency-key", key)
-}
-
-fn is_stale(reply: Reply) -> Bool {
-  reply.status() == 409
-    and reply.text_at("code") == "stale_key"
-    and reply.contains("use a new key")
-    and not reply.contains("x-partly-done")
 }
 
 fn is_held(blender: TestClient, lot_id: Int) -> Bool {
@@ -842,28 +716,6 @@ test "the database itself keeps a lot as it was delivered, and within its grams"
 
 // ## Drawing on stock
 
-// Returns the grams that remain of every lot, in order of id.
-fn remaining(blender: TestClient) -> List<Int> {
-  var lots = List<(Int, Int)>()
-  for id in ids_in(blender.get("/ingredients"), "id") {
-    page = blender.get("/ingredients/{id}/lots")
-    for at, lot_id in ids_in(page, "id") {
-      lots.push((lot_id, page.int_at("items.{at}.remaining_grams")))
-    }
-  }
-
-  lots.sorted().map(((_, grams)) => grams)
-}
-
-fn is_short(reply: Reply, bin: Str) -> Bool {
-  reply.status() == 409
-    and reply.body
-      == json.object()
-        .text("error", "bin {bin} has too little in stock")
-        .text("code", "out_of_stock")
-        .finish()
-}
-
 // 100 g of the blend takes 25 g of ingredient 1 from C-3, 49 g of 2 from A-1 and 26 g of 3 from
 // B-2.
 test "a batch draws on the oldest lots that aren't held, and has the same steps" {
@@ -983,12 +835,6 @@ test "a lot is traced to just the batches that drew on it, and a batch to its lo
 
 // ## Canceling a batch
 
-fn cancel(client: TestClient, batch_id: Int) -> Reply {
-  client.post("/batches/{batch_id}/cancel", `{}`)
-}
-
-fn as_canceled(body: Str) -> Text { body.replace(`"canceled":false`, `"canceled":true`) }
-
 test "a cancel returns each gram to its own lot, once, and the traces keep the batch" {
   with_server(() => {
     (bea, flo) = (set_up_breakfast(), hire("flo", :floor))
@@ -1106,17 +952,6 @@ test "two cancels at once return a batch's grams once, while another batch draws
 
 // ## Stock from start to end
 
-// Says what a batch drew, as in "96 g of lot 1, 30 g of lot 2".
-fn draws_of(blender: TestClient, batch_id: Int) -> Text {
-  page = blender.get("/batches/{batch_id}/lots")
-  (lot_ids, grams) = (ids_in(page, "lot_id"), ids_in(page, "grams"))
-  List.filled_by(grams.size, at => "{grams[at]} g of lot {lot_ids[at]}").join(", ")
-}
-
-fn totals_in(found: Reply) -> (Int, Int) {
-  (found.int_at("batch_count"), found.int_at("total_grams"))
-}
-
 test "deliveries are drawn on, held, returned to and written off" {
   with_server(() => {
     (bea, flo, fay) = (hire("bea", :blender), hire("flo", :floor), hire("fay", :floor))
@@ -1210,35 +1045,27 @@ test "a database from before there were lots keeps its batches, which can be can
       insert into batch (blend_id, version_number, grams, started_by) values (1, 1, 70, 2) returning id)
     insert into weight select id, 1, 70 from added
     """
-  test_db.run(main, database.Migrations.steps[..27], inserts: [old_rows], () => {
-    (bea, flo) = (hire("bea", :blender), old_token(2))
-    batch = flo.get("/batches/1")
-    expect batch.json_at("steps") == `[{"bin":"C-3","grams":70}]`
-    expect batch.json_at("canceled") == "false"
-    expect grams_in(start_batch(flo, 1, 1_000_000_000)) == [1_000_000_000]
+  test_db.run(
+    main,
+    database.Migrations.steps[..27],
+    settings: ["ADMIN_TOKEN={admin_token}"],
+    inserts: [old_rows],
+    () => {
+      (bea, flo) = (hire("bea", :blender), old_token(2))
+      batch = flo.get("/batches/1")
+      expect batch.json_at("steps") == `[{"bin":"C-3","grams":70}]`
+      expect batch.json_at("canceled") == "false"
+      expect grams_in(start_batch(flo, 1, 1_000_000_000)) == [1_000_000_000]
 
-    // It drew on no lot, so it returns nothing to one.
-    _ = [add_lot(bea, 1, "A", 500), start_batch(flo, 1, 100)]
-    expect as_opened(cancel(flo, 1).body) == as_canceled(batch.body)
-    expect remaining(bea) == [400] and draws_of(bea, 1) == ""
-  })
+      // It drew on no lot, so it returns nothing to one.
+      _ = [add_lot(bea, 1, "A", 500), start_batch(flo, 1, 100)]
+      expect as_opened(cancel(flo, 1).body) == as_canceled(batch.body)
+      expect remaining(bea) == [400] and draws_of(bea, 1) == ""
+    },
+  )
 }
 
 // ## Moving an ingredient
-
-fn move_to(client: TestClient, ingredient_id: Int, bin: Str) -> Reply {
-  client.post("/ingredients/{ingredient_id}/move", json.object().text("bin", bin).finish())
-}
-
-// Returns each ingredient's bin, in order of id.
-fn bins(blender: TestClient) -> List<Text> {
-  page = blender.get("/ingredients")
-  List.filled_by(page.int_at("items.size"), at => page.text_at("items.{at}.bin"))
-}
-
-fn is_taken(reply: Reply) -> Bool {
-  reply.status() == 409 and reply.text_at("code") == "bin_taken"
-}
 
 test "an ingredient moves with its lots and blends, and frees its bin" {
   with_server(() => {
@@ -1366,30 +1193,36 @@ test "in a database from before there were moves, an ingredient moves and a batc
     weighed as (insert into weight select id, unnest(array[1, 2]), unnest(array[51, 49]) from added)
     insert into draw select id, unnest(array[1, 2]), unnest(array[51, 49]) from added
     """
-  test_db.run(main, database.Migrations.steps[..39], inserts: [old_rows], () => {
-    (bea, flo) = (hire("bea", :blender), old_token(2))
-    old_batch = flo.get("/batches/1")
-    old_sheet = old_batch.body.replace(`,"warnings":[]`, "")
-    expect old_batch.json_at("steps") == `[{"bin":"A-1","grams":49},{"bin":"C-3","grams":51}]`
-    expect move_to(bea, 2, "D-7").status() == 200
-    batch = start_batch(flo, 1, 100)
-    expect batch.json_at("steps") == `[{"bin":"C-3","grams":51},{"bin":"D-7","grams":49}]`
+  test_db.run(
+    main,
+    database.Migrations.steps[..39],
+    settings: ["ADMIN_TOKEN={admin_token}"],
+    inserts: [old_rows],
+    () => {
+      (bea, flo) = (hire("bea", :blender), old_token(2))
+      old_batch = flo.get("/batches/1")
+      old_sheet = old_batch.body.replace(`,"warnings":[]`, "")
+      expect old_batch.json_at("steps") == `[{"bin":"A-1","grams":49},{"bin":"C-3","grams":51}]`
+      expect move_to(bea, 2, "D-7").status() == 200
+      batch = start_batch(flo, 1, 100)
+      expect batch.json_at("steps") == `[{"bin":"C-3","grams":51},{"bin":"D-7","grams":49}]`
 
-    for (id, bin, old_warnings, warnings) in [
-      (2, "B-2", "A-1 moved", "D-7 moved"),
-      (1, "A-1", "A-1 moved, C-3 moved", "C-3 moved, D-7 moved"),
-      (2, "C-3", "A-1 moved, C-3 moved", "C-3 moved, D-7 moved"),
-      (1, "D-7", "A-1 moved, C-3 moved", "C-3 moved, D-7 moved"),
-      (2, "A-1", "C-3 moved", "C-3 moved, D-7 moved"),
-    ] {
-      expect move_to(bea, id, bin).status() == 200
-      expect flo.get("/batches/1").body == as_opened(old_sheet, old_warnings)
-      expect flo.get("/batches/2").body == as_opened(batch.body, warnings)
-    }
+      for (id, bin, old_warnings, warnings) in [
+        (2, "B-2", "A-1 moved", "D-7 moved"),
+        (1, "A-1", "A-1 moved, C-3 moved", "C-3 moved, D-7 moved"),
+        (2, "C-3", "A-1 moved, C-3 moved", "C-3 moved, D-7 moved"),
+        (1, "D-7", "A-1 moved, C-3 moved", "C-3 moved, D-7 moved"),
+        (2, "A-1", "C-3 moved", "C-3 moved, D-7 moved"),
+      ] {
+        expect move_to(bea, id, bin).status() == 200
+        expect flo.get("/batches/1").body == as_opened(old_sheet, old_warnings)
+        expect flo.get("/batches/2").body == as_opened(batch.body, warnings)
+      }
 
-    expect remaining(bea) == [498, 502]
-    expect cancel(flo, 1).body == as_canceled(old_sheet) and remaining(bea) == [549, 551]
-  })
+      expect remaining(bea) == [498, 502]
+      expect cancel(flo, 1).body == as_canceled(old_sheet) and remaining(bea) == [549, 551]
+    },
+  )
 }
 
 // This runs many times, and holds up a different one of the server's calls each time.
@@ -1446,35 +1279,6 @@ test "a batch that starts as an ingredient moves keeps the steps that it was tol
 }
 
 // ## Warnings
-
-// Blend 1 is 20% of ingredient 1, from G-1, and 80% of ingredient 2, from G-3. A first batch of
-// 100 g draws on all three lots. Returns the blender and the floor worker, who are accounts 2
-// and 3.
-fn set_up_strong_assam() -> (TestClient, TestClient) {
-  (bea, flo) = (hire("bea", :blender), hire("flo", :floor))
-  _ = add_ingredient(bea, "Uva Highlands", "Ceylon", "G-1")
-  _ = add_ingredient(bea, "Halmari Gold", "Assam", "G-3")
-  _ = [add_lot(bea, 1, "UVA-1", 600), add_lot(bea, 2, "GOLD-1", 50), add_lot(bea, 2, "GOLD-2", 600)]
-  expect add_version(bea, add_blend(bea, "Strong"), [(1, "20"), (2, "80")], ("Assam", "80"))
-      .status()
-    == 201
-  (bea, flo)
-}
-
-// `warnings` is written as in "G-1 moved, G-3 held".
-fn warnings_json(warnings: Str) -> Text {
-  items = warnings.split(',').filter_map(warning => {
-    (bin, code) = warning.trim().cut(' ')
-    json.object().text("bin", bin).text("code", try code).finish()
-  })
-
-  "[" + items.join(",") + "]"
-}
-
-// Returns what opening a batch shows, given what starting or canceling it did.
-fn as_opened(body: Str, warnings: Str = "") -> Text {
-  body.trim_suffix("}") + `,"warnings":` + warnings_json(warnings) + "}"
-}
 
 fn move_each(blender: TestClient, moves: [(Int, Str)]) {
   for (id, bin) in moves { expect move_to(blender, id, bin).status() == 200 }
@@ -1554,7 +1358,13 @@ fn with_old_strong_assam(scene: fn()) {
       select id, unnest(array[1, 2]), unnest(array[20, 80]), unnest(array['G-1', 'G-3']) from added)
     insert into draw select id, unnest(array[1, 2, 3]), unnest(array[20, 50, 30]) from added
     """
-  test_db.run(main, database.Migrations.steps[..44], inserts: [old_rows], scene)
+  test_db.run(
+    main,
+    database.Migrations.steps[..44],
+    settings: ["ADMIN_TOKEN={admin_token}"],
+    inserts: [old_rows],
+    scene,
+  )
 }
 
 test "a batch from before there were warnings has them too" {
@@ -1616,8 +1426,6 @@ test "a list never gains a row behind one that it has shown" {
 }
 
 // ## Shutting someone out
-
-fn shut_out(by: TestClient, id: Int) -> Reply { by.post("/accounts/{id}/shut-out", `{}`) }
 
 // Says what GET /accounts shows of each account's token, in order.
 fn listed_tokens() -> Text {
@@ -1752,35 +1560,6 @@ test "of two admins who shut each other out at once, just one is left" {
   })
 }
 
-table Write  | role: Role | status: Int | path: Str              | body: Str {
-  account    | :admin     | 201         | "/accounts"            | `{"name":"Mole","role":"admin"}`
-  token      | :admin     | 201         | "/accounts/2/token"    | `{}`
-  own_token  | :admin     | 201         | "/accounts/3/token"    | `{}`
-  shut_out   | :admin     | 200         | "/accounts/2/shut-out" | `{}`
-  ingredient | :blender   | 201         | "/ingredients"         | `{"name":"Sencha","region":"Uji","bin":"D-4"}`
-  move       | :blender   | 200         | "/ingredients/1/move"  | `{"bin":"D-4"}`
-  blend      | :blender   | 201         | "/blends"              | `{"name":"Afternoon"}`
-  version    | :blender   | 201         | "/blends/1/versions"   | `{"lines":[{"ingredient_id":1,"percent":100}]}`
-  batch      | :floor     | 201         | "/batches"             | `{"blend_id":1,"grams":100}`
-  lot        | :blender   | 201         | "/ingredients/1/lots"  | `{"code":"A","grams":100}`
-  hold       | :blender   | 200         | "/lots/1/hold"         | `{"held":true}`
-  write_off  | :blender   | 200         | "/lots/1/write-off"    | `{"grams":1}`
-  cancel     | :floor     | 200         | "/batches/1/cancel"    | `{}`
-}
-
-fn stored_rows() -> List<List<Text?>> {
-  test_db.rows("""
-    select account::text from account union all select ingredient::text from ingredient
-    union all select blend::text from blend union all select version::text from version
-    union all select batch::text from batch union all select lot::text from lot order by 1
-    """)
-}
-
-fn Write.set_up(self, caller: TestClient) {
-  if self is :hold | :write_off { _ = add_lot(caller, 1, "A", 100) }
-  if self is :cancel { _ = start_batch(caller, 1, 100) }
-}
-
 test "no write goes ahead with a body that it doesn't wholly understand" {
   write = each(Write.all)
   with_server(() => {
@@ -1848,12 +1627,6 @@ test "once an admin is shut out, nothing more is saved under a token that came f
 // ## Tokens against a plain model
 // The model is written from NOTES.md. Each token carries everyone that it comes from.
 
-fn is_let_in(client: TestClient) -> Bool {
-  status = client.get("/blends").status()
-  expect status is 200 | 401 | 403
-  status != 401
-}
-
 // A build that recorded no issuers left the admins 2 and 3, the blender 4 and the floor workers 5
 // and 6, each with a token.
 fn with_old_accounts(scene: fn()) {
@@ -1864,10 +1637,14 @@ fn with_old_accounts(scene: fn()) {
   tokens: Sql = """
     update account set token_hash = sha256(('an old token, of the account ' || id)::bytea) where id > 1
     """
-  test_db.run(main, database.Migrations.steps[..26], inserts: [accounts, tokens], scene)
+  test_db.run(
+    main,
+    database.Migrations.steps[..26],
+    settings: ["ADMIN_TOKEN={admin_token}"],
+    inserts: [accounts, tokens],
+    scene,
+  )
 }
-
-fn old_token(id: Int) -> TestClient { with_token("old {id}", "an old token, of the account {id}") }
 
 // Accounts 7 and 8 are added to those.
 const model_admins = [1, 2, 3, 7, 8]
@@ -1880,7 +1657,6 @@ data ModelToken {
   works: Bool = true,
 }
 
-type Turn = Int where 0 <= it <= 59
 type Target = Int where 2 <= it <= 8
 
 // A few tokens are issued, and then an account is shut out. Each turn picks an admin to do it, from
@@ -2504,15 +2280,4 @@ fn Stockroom.expect_traced(self, found: Reply, grams_of: fn(Drawing) -> Int) {
   }
 
   expect totals_in(found) == (ids.size, @batches.filter(batch => not batch.canceled).sum(grams_of))
-}
-
-// This asks only what the server itself says, so it needs no model.
-fn expect_every_gram(blender: TestClient) {
-  for id in ids_in(blender.get("/ingredients"), "id") {
-    for lot in json.parse(blender.get("/ingredients/{id}/lots").body).at("items").items() {
-      (left, lost) = (lot.at("remaining_grams").int(), lot.at("written_off_grams").int())
-      used = blender.get("/lots/{lot.at("id").int()}/batches").int_at("total_grams")
-      expect left >= 0 and lot.at("grams").int() == left + lost + used
-    }
-  }
 }
