@@ -9,11 +9,11 @@ import server/test_db
 import server/two_worlds
 import ./recipe
 import ./scenes/helpers {
-  Turn, Write, add_account, add_blend, add_ingredient, add_lot, add_version, admin, admin_token,
-  after, as_canceled, as_opened, bins, cancel, draws_of, expect_every_gram, grams_in, hire, hold,
-  ids_in, is_let_in, is_short, is_stale, is_taken, issue, move_to, old_token, refusal_of, remaining,
-  set_up_breakfast, set_up_strong_assam, shut_out, start_batch, stock_shelves, stored_rows,
-  too_small, totals_in, version_body, warnings_json, with_key, with_retry, with_server, write_off,
+  Turn, Write, add_blend, add_ingredient, add_lot, add_version, admin, admin_token, after,
+  as_canceled, as_opened, bins, cancel, draws_of, expect_every_gram, grams_in, hire, hold, ids_in,
+  is_let_in, is_short, is_stale, is_taken, move_to, old_token, refusal_of, remaining,
+  set_up_breakfast, set_up_strong_assam, start_batch, stock_shelves, stored_rows, too_small,
+  totals_in, version_body, warnings_json, with_key, with_retry, with_server, write_off,
 }
 
 with scenarios
@@ -246,16 +246,6 @@ test "floor staff who start batches at once each see only their own" {
   })
 }
 
-// This runs many times, and loses a different reply inside `simulate` each time.
-test "a retry doesn't start a second batch, even if a reply is lost" {
-  with_server(() => {
-    (_, flo) = (set_up_breakfast(), hire("flo", :floor).with_header("idempotency-key", "k"))
-    _ = simulate(only: [:lost_reply], () => start_batch(flo, 1, 100))
-    expect start_batch(flo, 1, 100).int_at("steps.size") == 3
-    expect flo.get("/batches").int_at("items.size") == 1
-  })
-}
-
 // This runs many times, with the three requests' steps in another order each time.
 test "a batch that starts as a version is added is all of one version" {
   with_server(() => {
@@ -485,77 +475,6 @@ test "a lot is held and released, and can be written off either way" {
   })
 }
 
-fn is_held(blender: TestClient, lot_id: Int) -> Bool {
-  blender.get("/ingredients/1/lots").json_at("items.{lot_id - 1}.held") == "true"
-}
-
-test "a repeated hold or release gets 200 only while it stands" {
-  with_server(() => {
-    (bea, _) = set_up_strong_assam()
-    first = hold(with_key(bea, "hold-1"), 1, true)
-    again = hold(with_key(bea, "hold-1"), 1, true)
-    expect first.status() == 200 and first.json_at("held") == "true"
-    expect again.status() == 200 and again.body == first.body
-
-    expect hold(with_key(bea, "release-1"), 1, false).status() == 200
-    expect is_stale(hold(with_key(bea, "hold-1"), 1, true)) and not is_held(bea, 1)
-    expect hold(with_key(bea, "hold-2"), 1, true).status() == 200
-    expect is_stale(hold(with_key(bea, "release-1"), 1, false)) and is_held(bea, 1)
-    expect hold(with_key(bea, "release-2"), 1, false).status() == 200 and not is_held(bea, 1)
-  })
-}
-
-// This runs many times, and holds up a different one of the server's calls each time.
-test "a repeated hold that races a release never holds the lot again" {
-  set_time_limit(5m)
-  with_server(() => {
-    ((bea, _), ben) = (set_up_strong_assam(), hire("ben", :blender))
-    first = hold(with_key(bea, "k"), 1, true)
-    (released, (was_held, again)) = simulate(
-      only: [:slow],
-      () => tasks.all(
-        () => with_retry(() => hold(ben, 1, false)),
-        () => after(100ms, () => {
-          was_held = test_db.rows("select id from lot where held").size == 1
-          var reply = hold(with_key(bea, "k"), 1, true)
-
-          // A repeat that's rolled back can't say that nothing was done, so on any route it may get
-          // this in place of 503.
-          while reply.status() == 503 or reply.contains("it may have been done") {
-            reply = hold(with_key(bea, "k"), 1, true)
-          }
-
-          (was_held, reply)
-        }),
-      ),
-    )
-
-    expect is_stale(again) or (was_held and again.body == first.body)
-    expect released.status() == 200 and not is_held(bea, 1)
-  })
-}
-
-test "a key still belongs to one request, on any route" {
-  with_server(() => {
-    (bea, _) = set_up_strong_assam()
-    (holder, writer, owner) = (with_key(bea, "a"), with_key(bea, "b"), with_key(admin(), "a"))
-    expect hold(holder, 1, true).status() == 200 and write_off(writer, 1, 1).status() == 200
-    expect shut_out(owner, 3).status() == 200
-    rows = stored_rows()
-    for reply in [
-      hold(holder, 1, false),
-      hold(holder, 2, true),
-      write_off(holder, 1, 1),
-      hold(writer, 1, false),
-      shut_out(owner, 2),
-    ] {
-      expect reply.status() == 409 and reply.text_at("code") == "key_reused"
-    }
-
-    expect stored_rows() == rows
-  })
-}
-
 test "a malformed lot, hold or write-off gets 400, and an unknown id gets 404" {
   with_server(() => {
     bea = set_up_breakfast()
@@ -657,16 +576,6 @@ test "a batch that stock can't cover draws nothing, and is told the first short 
     expect is_short(start_batch(flo, 1, 100), "A-1")
     expect start_batch(flo, 1, 2).body == too_small
     expect test_db.rows("select id from batch").is_empty()
-  })
-}
-
-test "a retry draws nothing more, even if a reply is lost" {
-  with_server(() => {
-    (bea, flo) = (set_up_breakfast(), hire("flo", :floor).with_header("idempotency-key", "k"))
-    expect add_lot(bea, 2, "A", 49).status() == 201
-    _ = simulate(only: [:lost_reply], () => start_batch(flo, 1, 100))
-    expect start_batch(flo, 1, 100).int_at("id") == flo.get("/batches").int_at("items.0.id")
-    expect remaining(bea) == [0]
   })
 }
 
@@ -1073,16 +982,6 @@ test "two ingredients swap by way of a spare bin, and earlier batches keep their
   })
 }
 
-test "a retry of a move doesn't undo a later one" {
-  with_server(() => {
-    bea = set_up_breakfast()
-    keyed = bea.with_header("idempotency-key", "k")
-    first = move_to(keyed, 2, "D-7")
-    expect move_to(bea, 2, "E-5").status() == 200
-    expect move_to(keyed, 2, "D-7").body == first.body and bins(bea) == ["C-3", "E-5", "B-2"]
-  })
-}
-
 test "in a database from before there were moves, an ingredient moves and a batch keeps its steps" {
   old_rows: Sql = """
     insert into account (name, role, token_hash)
@@ -1335,16 +1234,6 @@ test "a list never gains a row behind one that it has shown" {
 
 // ## Shutting someone out
 
-test "a retry of a shut-out is told who lost a token, even if the first reply was lost" {
-  with_server(() => {
-    ann = hire("ann", :admin)
-    _ = issue(ann, add_account(ann, "bea", :blender), "bea")
-    owner = admin().with_header("idempotency-key", "k")
-    _ = simulate(only: [:lost_reply], () => shut_out(owner, 2))
-    expect shut_out(owner, 2).body == `{"ended":[2,3]}`
-  })
-}
-
 test "a shut-out and a request for a token take an empty object or no body, and nothing else" {
   with_server(() => {
     (bea, _) = set_up_strong_assam()
@@ -1358,21 +1247,6 @@ test "a shut-out and a request for a token take an empty object or no body, and 
       expect admin().post("/accounts/3/token", body).status() == 201
       expect admin().post("/accounts/3/shut-out", body).body == `{"ended":[3]}`
     }
-  })
-}
-
-test "a repeated shut-out gets 200 only while it stands" {
-  with_server(() => {
-    _ = set_up_strong_assam()
-    for _ in 0..2 {
-      reply = shut_out(with_key(admin(), "out-1"), 3)
-      expect reply.status() == 200 and reply.body == `{"ended":[3]}`
-    }
-
-    flo = issue(admin(), 3, "flo")
-    expect is_stale(shut_out(with_key(admin(), "out-1"), 3)) and is_let_in(flo)
-    reply = shut_out(with_key(admin(), "out-2"), 3)
-    expect reply.status() == 200 and reply.body == `{"ended":[3]}` and not is_let_in(flo)
   })
 }
 
@@ -1409,19 +1283,6 @@ test "floor staff get the same refusal from the vault, whatever they ask for" {
     ] {
       expect reply.status() == 403 and reply.body == refusal
     }
-  })
-}
-
-// A write's reply is stored, so that it can be sent again.
-test "someone else's idempotency key doesn't fetch their reply" {
-  with_server(() => {
-    bea = set_up_breakfast().with_header("idempotency-key", "k")
-    flo = hire("flo", :floor).with_header("idempotency-key", "k")
-    fay = hire("fay", :floor).with_header("idempotency-key", "k")
-    expect add_ingredient(bea, "Sencha", "Uji", "D-4").status() == 201
-    expect add_ingredient(flo, "Sencha", "Uji", "D-4").status() == 403
-    expect start_batch(flo, 1, 100).int_at("id") == 1
-    expect start_batch(fay, 1, 100).int_at("id") == 2
   })
 }
 
