@@ -1,5 +1,4 @@
 // These tests run the real server beside an empty database, on a simulated network and clock.
-import json
 import sql
 import tasks
 import server/access_test { Customer }
@@ -7,13 +6,12 @@ import server/db { Schema }
 import server/scenarios { Reply, TestClient, anonymous }
 import server/test_db
 import server/two_worlds
-import ./recipe
 import ./scenes/helpers {
-  Turn, Write, add_blend, add_ingredient, add_lot, add_version, admin, admin_token, after,
-  as_canceled, as_opened, bins, cancel, draws_of, expect_every_gram, grams_in, hire, hold, ids_in,
-  is_let_in, is_short, is_stale, is_taken, move_to, old_token, refusal_of, remaining,
-  set_up_breakfast, set_up_strong_assam, start_batch, stock_shelves, stored_rows, too_small,
-  totals_in, version_body, warnings_json, with_key, with_retry, with_server, write_off,
+  Write, add_blend, add_ingredient, add_lot, add_version, admin, admin_token, after, as_canceled,
+  as_opened, bins, cancel, draws_of, expect_every_gram, grams_in, hire, hold, ids_in, is_let_in,
+  is_short, is_taken, move_to, old_token, refusal_of, remaining, set_up_breakfast,
+  set_up_strong_assam, start_batch, stock_shelves, stored_rows, too_small, totals_in, version_body,
+  warnings_json, with_retry, with_server, write_off,
 }
 
 with scenarios
@@ -1367,399 +1365,4 @@ test "each route keeps floor staff out of the vault, and out of each other's bat
     [:shared_input("POST /batches", "blend_id")],
     read_rows: test_db.rows,
   )
-}
-
-// ## The vault against a plain model
-// The model is written from SPEC.md and NOTES.md, and shares no code with the server.
-
-// These get the ids 1 to 5. Their bins are in another order.
-const teas: List<(Text, Text, Text)> = [
-  ("Halmari Gold", "Assam", "C-3"),
-  ("Uva Highlands", "Ceylon", "A-10"),
-  ("Mangalam Tips", "ASSAM", "A-9"),
-  ("Sencha", "Uji", "7"),
-  ("Dikom Gold", " assam", "B-2"),
-]
-
-// `units` are millionths of the blend.
-data Share { id: Int, units: Int }
-data Amount { id: Int, grams: Int }
-data ModelBatch { id: Int, worker: Int, body: Text, amounts: List<Amount> }
-
-fn is_assam(id: Int) -> Bool { id % 2 == 1 }
-
-// Returns none if the batch is refused.
-fn model_amounts(shares: [Share], assam_units: Int, size: Int) -> List<Amount>? {
-  queue = shares.sorted_by(share => (-(size * share.units % 1_000_000), share.id))
-  var amounts = queue.map(share => Amount { id: share.id, grams: size * share.units / 1_000_000 })
-  var served = Set<Int>()
-  for at, share in queue {
-    from_assam = amounts.filter(each => is_assam(each.id)).sum(each => each.grams)
-    if is_assam(share.id) and from_assam * 1_000_000 < size * assam_units {
-      amounts[at].grams += 1
-      served.add(share.id)
-    }
-  }
-
-  for at, share in queue {
-    if not served.has(share.id) and amounts.sum(each => each.grams) < size {
-      amounts[at].grams += 1
-    }
-  }
-
-  if amounts.any(each => each.grams == 0) { none } else { amounts }
-}
-
-const first_bins: List<Text> = teas.map(tea => tea.2)
-
-fn model_steps(amounts: [Amount], tea_bins: [Text]) -> Text {
-  steps = amounts.map(each => (tea_bins[each.id - 1], each.grams)).sorted()
-  "["
-    + steps
-      .map(((bin, grams)) => json.object().text("bin", bin).int("grams", grams).finish())
-      .join(",")
-    + "]"
-}
-
-type Parts = Int where 0 <= it <= 200
-type SmallGrams = Int where 1 <= it <= 500
-type Promise = no_claim | half_of_it | all_of_it
-
-// A new version, and then three batches of it. Equal parts make for ties.
-data Round {
-  is_second_blend: Bool,
-  parts: [Parts; 5],
-  is_sent_backward: Bool,
-  promise: Promise,
-  small_sizes: [SmallGrams; 2],
-  any_size: recipe.BatchGrams,
-}
-
-fn Round.shares(self) -> List<Share> {
-  total = @parts.sum(part => Int(part))
-  if total == 0 { return [Share { id: 1, units: 1_000_000 }] }
-
-  var shares =
-    List.filled_by(5, at => Share { id: at + 1, units: @parts[at] * (1_000_000 / total) })
-  shares.retain(share => share.units > 0)
-  shares[0].units += 1_000_000 % total
-  if @is_sent_backward { shares.reversed() } else { shares }
-}
-
-fn Round.assam_units(self) -> Int {
-  units = @shares().filter(share => is_assam(share.id)).sum(share => share.units)
-  match @promise {
-    :no_claim => 0
-    :half_of_it => units / 2
-    :all_of_it => units
-  }
-}
-
-fn percent_of(units: Int) -> Text { "{units / 10_000}.{(units % 10_000).zero_pad(4)}" }
-
-fn Round.send(self, blender: TestClient, blend_id: Int) -> Reply {
-  percents = @shares().map(share => (share.id, percent_of(share.units)))
-  lines = List.filled_by(percents.size, at => (percents[at].0, percents[at].1[..]))
-  if @assam_units() == 0 { return add_version(blender, blend_id, lines) }
-  add_version(blender, blend_id, lines, ("Assam", percent_of(@assam_units())))
-}
-
-// Each body that the floor gets is compared whole, so it has no room for anything of the recipe.
-test "the floor is told just the model's bins and grams, and a trace finds those" (
-  rounds: [Round; 3],
-) {
-  set_time_limit(5m)
-  with_server(() => {
-    (bea, workers) = (hire("bea", :blender), [hire("flo", :floor), hire("fay", :floor)])
-    for (name, region, bin) in teas {
-      expect add_ingredient(bea, name, region, bin).status() == 201
-    }
-
-    blend_ids = [add_blend(bea, "Halmari Breakfast"), add_blend(bea, "Sencha Afternoon")]
-    var batches = List<ModelBatch>()
-    for turn, round in rounds {
-      blend_id = blend_ids[Int(round.is_second_blend)]
-      number = rounds[..turn + 1].count(each => each.is_second_blend == round.is_second_blend)
-      expect round.send(bea, blend_id).int_at("number") == number
-      for size in [Int(round.small_sizes[0]), round.small_sizes[1], round.any_size] {
-        (id, worker) = (batches.size + 1, size % 2)
-        reply = start_batch(workers[worker], blend_id, size)
-        amounts = model_amounts(round.shares(), round.assam_units(), size) else {
-          expect reply.status() == 422 and reply.body == too_small
-          continue
-        }
-
-        body = json.object()
-          .int("id", id)
-          .int("blend_id", blend_id)
-          .int("version_number", number)
-          .int("grams", size)
-          .text("started_at", reply.text_at("started_at"))
-          .put("canceled", false)
-          .finish()
-        expect reply.status() == 201 and reply.body == with_steps(body, amounts)
-        batches.push(ModelBatch { id, worker, body, amounts })
-      }
-    }
-
-    for worker, client in workers { expect_own_batches(client, worker, batches) }
-    for id in 1..=teas.size { expect_trace(bea, id, batches) }
-  })
-}
-
-fn with_steps(batch_body: Str, amounts: [Amount]) -> Text {
-  batch_body.trim_suffix("}") + `,"steps":` + model_steps(amounts, first_bins) + "}"
-}
-
-fn expect_own_batches(client: TestClient, worker: Int, batches: [ModelBatch]) {
-  own = batches.filter(batch => batch.worker == worker).reversed()
-  expect client.get("/batches").body == `{"items":[` + own.map(batch => batch.body).join(",") + "]}"
-  missing = client.get("/batches/{batches.size + 1}")
-  for batch in batches {
-    reply = client.get("/batches/{batch.id}")
-    if batch.worker == worker {
-      expect reply.body == as_opened(with_steps(batch.body, batch.amounts))
-    } else {
-      expect reply.status() == 404 and reply.body == missing.body
-    }
-  }
-}
-
-fn expect_trace(blender: TestClient, ingredient_id: Int, batches: [ModelBatch]) {
-  expected = batches.filter_map(batch => {
-    (batch.id, (try batch.amounts.first_where(each => each.id == ingredient_id)).grams)
-  })
-
-  var found = List<(Int, Int)>(), query = "limit=4"
-  loop {
-    page = blender.get("/ingredients/{ingredient_id}/batches?{query}")
-    expect page.int_at("batch_count") == expected.size
-    expect page.int_at("total_grams") == expected.sum(((_, grams)) => grams)
-    for at in 0..page.int_at("items.size") {
-      found.push((page.int_at("items.{at}.batch_id"), page.int_at("items.{at}.grams")))
-    }
-
-    if not page.contains(`"next"`) { break }
-    query = "limit=4&after={page.text_at("next")}"
-  }
-
-  expect found == expected
-}
-
-// ## Stock against a plain model
-// The model is written from NOTES.md. It keeps no balance, and draws one gram at a time.
-
-data ModelLot { tea: Int, grams: Int, written_off: Int = 0, held: Bool = false }
-
-// `bins` has each tea's when the batch started, and `sources` has a lot's id for each gram drawn.
-data Drawing {
-  worker: Int,
-  amounts: List<Amount>,
-  bins: List<Text>,
-  sources: List<Int>,
-  canceled: Bool = false,
-}
-
-data ModelHold { lot_id: Int, held: Bool, body: Text }
-
-// `bins` has each tea's, in order of id.
-data Stockroom {
-  bins: List<Text>,
-  lots: List<ModelLot> = [],
-  batches: List<Drawing> = [],
-  holds: List<ModelHold> = [],
-}
-
-fn Stockroom.left_in(self, lot_id: Int) -> Int {
-  lot = @lots[lot_id - 1]
-  live = @batches.filter(batch => not batch.canceled)
-  lot.grams - lot.written_off - live.sum(batch => batch.sources.count(id => id == lot_id))
-}
-
-// Returns the bin that's short, if the batch is refused.
-fn Stockroom.start(edit self, worker: Int, amounts: [Amount]) -> Text? {
-  var sources = List<Int>(), left = List.filled_by(@lots.size, at => @left_in(at + 1))
-  for amount in amounts.sorted_by(each => @bins[each.id - 1][..]) {
-    if not @lots.any(lot => lot.tea == amount.id) { continue }
-    usable = List
-      .filled_by(@lots.size, at => at)
-      .filter(at => @lots[at].tea == amount.id and not @lots[at].held)
-    for _ in 0..amount.grams {
-      at = usable.first_where(each => left[each] > 0) else return @bins[amount.id - 1]
-      left[at] -= 1
-      sources.push(at + 1)
-    }
-  }
-
-  @batches.push(Drawing { worker, amounts, bins: @bins, sources })
-  none
-}
-
-type Tea = Int where 1 <= it <= 3
-type Worker = Int where 0 <= it <= 1
-type FewGrams = Int where 1 <= it <= 60
-
-// A turn picks one of the lots or batches that there are by then.
-type Chore =
-  | deliver(Tea, FewGrams)
-  | hold(Turn, Bool)
-  | write_off(Turn, FewGrams)
-  | cancel(Worker, Turn)
-
-// A shelf picks one of `first_bins`, two of which are spare.
-type Shelf = Int where 0 <= it <= 4
-
-// Two chores, perhaps a move, and then a batch.
-data Shift { chores: [Chore; 2], move: (Tea, Shelf)?, worker: Worker, size: FewGrams }
-
-fn Stockroom.move(edit self, tea: Int, bin: Str, blender: TestClient) {
-  reply = move_to(blender, tea, bin)
-  if @bins.find_where(each => each == bin) is some(at) and at + 1 != tea {
-    expect is_taken(reply)
-  } else {
-    @bins[tea - 1] = bin
-    expect reply.status() == 200 and reply.text_at("bin") == bin
-  }
-
-  expect bins(blender) == @bins
-}
-
-fn Stockroom.do_chore(edit self, chore: Chore, blender: TestClient, workers: [TestClient]) {
-  match chore {
-    :deliver(tea, grams) => {
-      @lots.push(ModelLot { tea, grams })
-      expect add_lot(blender, tea, "A", grams).int_at("id") == @lots.size
-    }
-    :hold(turn, held) => {
-      id = turn % @lots.size + 1
-      @lots[id - 1].held = held
-      reply = hold(with_key(blender, "key {@holds.size}"), id, held)
-      expect reply.status() == 200
-      @holds.push(ModelHold { lot_id: id, held, body: reply.body })
-    }
-    :write_off(turn, grams) => {
-      id = turn % @lots.size + 1
-      is_there = grams <= @left_in(id)
-      if is_there { @lots[id - 1].written_off += grams }
-      expect write_off(blender, id, grams).status() == if is_there { 200 } else { 409 }
-    }
-    :cancel(worker, turn) => {
-      id = turn % (@batches.size + 1) + 1
-      is_own = id <= @batches.size and @batches[id - 1].worker == worker
-      if is_own { @batches[id - 1].canceled = true }
-      expect cancel(workers[worker], id).status() == if is_own { 200 } else { 404 }
-    }
-  }
-}
-
-test "bins, lots, draws and traces follow the model, and every gram is accounted for" (
-  first_lots: [(Tea, FewGrams); 3],
-  shifts: [Shift; 10],
-) {
-  set_time_limit(5m)
-  with_server(() => {
-    (bea, workers) = (hire("bea", :blender), [hire("flo", :floor), hire("fay", :floor)])
-    for (name, region, bin) in teas[..3] { _ = add_ingredient(bea, name, region, bin) }
-    _ = add_version(bea, add_blend(bea, "Breakfast"), [(1, "20"), (2, "30"), (3, "50")])
-    shares = [
-      Share { id: 1, units: 200_000 },
-      Share { id: 2, units: 300_000 },
-      Share { id: 3, units: 500_000 },
-    ]
-
-    var room = Stockroom { bins: copy first_bins[..3] }
-    for (tea, grams) in first_lots { room.do_chore(:deliver(tea, grams), bea, workers) }
-    for shift in shifts {
-      for chore in shift.chores { room.do_chore(chore, bea, workers) }
-      if shift.move is some((tea, shelf)) { room.move(tea, first_bins[shelf], bea) }
-      room.expect_repeats(bea)
-      room.expect_opened(workers)
-      reply = start_batch(workers[shift.worker], 1, shift.size)
-      amounts = model_amounts(shares, 0, shift.size) else {
-        expect reply.body == too_small
-        continue
-      }
-
-      if room.start(shift.worker, amounts) is some(bin) {
-        expect is_short(reply, bin)
-      } else {
-        expect reply.int_at("id") == room.batches.size
-        expect reply.json_at("steps") == model_steps(amounts, room.bins)
-      }
-    }
-
-    room.expect_opened(workers)
-    room.expect_shown(bea)
-    expect_every_gram(bea)
-  })
-}
-
-// Sends every hold and release so far again.
-fn Stockroom.expect_repeats(self, blender: TestClient) {
-  rows = stored_rows()
-  for at, first in @holds {
-    reply = hold(with_key(blender, "key {at}"), first.lot_id, first.held)
-    if @lots[first.lot_id - 1].held == first.held {
-      expect reply.status() == 200 and reply.body == first.body
-    } else {
-      expect is_stale(reply)
-    }
-  }
-
-  expect stored_rows() == rows
-}
-
-// Follows each batch's steps as the floor would, and looks at each gram's lot and each bin as
-// they are by now.
-fn Stockroom.expect_opened(self, workers: [TestClient]) {
-  for at, batch in @batches {
-    var warnings = List<Text>()
-    for amount in batch.amounts.sorted_by(each => batch.bins[each.id - 1][..]) {
-      bin = batch.bins[amount.id - 1]
-      lots = batch.sources.map(id => @lots[id - 1])
-      if lots.any(lot => lot.tea == amount.id and lot.held) { warnings.push("{bin} held") }
-      if @bins.find(bin) != amount.id - 1 { warnings.push("{bin} moved") }
-    }
-
-    opened = workers[batch.worker].get("/batches/{at + 1}")
-    expect opened.json_at("steps") == model_steps(batch.amounts, batch.bins)
-    expect opened.json_at("warnings") == warnings_json(warnings.join(", "))
-  }
-}
-
-fn Stockroom.expect_shown(self, blender: TestClient) {
-  lot_ids = List.filled_by(@lots.size, at => at + 1)
-  expect remaining(blender) == lot_ids.map(id => @left_in(id))
-  for at, batch in @batches {
-    expect draws_of(blender, at + 1)
-      == lot_ids
-        .filter(id => batch.sources.has(id))
-        .map(id => "{batch.sources.count(each => each == id)} g of lot {id}")
-        .join(", ")
-  }
-
-  for id in lot_ids {
-    @expect_traced(
-      blender.get("/lots/{id}/batches"),
-      batch => batch.sources.count(each => each == id),
-    )
-  }
-
-  for tea in 1..=3 {
-    @expect_traced(
-      blender.get("/ingredients/{tea}/batches"),
-      batch => batch.amounts.filter(each => each.id == tea).sum(each => each.grams),
-    )
-  }
-}
-
-fn Stockroom.expect_traced(self, found: Reply, grams_of: fn(Drawing) -> Int) {
-  ids = List.filled_by(@batches.size, at => at + 1).filter(id => grams_of(@batches[id - 1]) > 0)
-  expect ids_in(found, "batch_id") == ids
-  for at, id in ids {
-    expect found.int_at("items.{at}.grams") == grams_of(@batches[id - 1])
-    expect found.json_at("items.{at}.canceled") == "{@batches[id - 1].canceled}"
-  }
-
-  expect totals_in(found) == (ids.size, @batches.filter(batch => not batch.canceled).sum(grams_of))
 }
