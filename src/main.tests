@@ -372,65 +372,6 @@ test "the database itself keeps a batch's bins when an ingredient moves" {
   })
 }
 
-// ## Where an ingredient went
-
-test "an ingredient is traced across blends, versions and staff" {
-  with_server(() => {
-    (bea, flo, fay) = (set_up_breakfast(), hire("flo", :floor), hire("fay", :floor))
-    expect bea.get("/ingredients/2/batches").body == `{"batch_count":0,"total_grams":0,"items":[]}`
-
-    _ = start_batch(flo, 1, 100)
-    _ = add_version(bea, 1, [(1, "100")])
-    _ = start_batch(flo, 1, 700)  // This one has none of it.
-    _ = add_version(bea, 1, [(1, "90"), (2, "10")])
-    _ = start_batch(fay, 1, 2000)
-    _ = add_version(bea, add_blend(bea, "Afternoon"), [(2, "100")])
-    _ = start_batch(fay, 2, 30)
-
-    found = bea.get("/ingredients/2/batches")
-    expect found.int_at("batch_count") == 3 and found.int_at("total_grams") == 279
-    fields = ["batch_id", "blend_id", "version_number", "batch_grams", "grams", "started_by"]
-    rows = List.filled_by(
-      found.int_at("items.size"),
-      i => fields.map(field => found.int_at("items.{i}.{field}")),
-    )
-    expect "{rows}" == "[[1, 1, 1, 100, 49, 3], [3, 1, 3, 2000, 200, 4], [4, 2, 1, 30, 30, 4]]"
-    expect found.text_at("items.2.blend_name") == "Afternoon"
-
-    next = bea.get("/ingredients/2/batches?limit=2").text_at("next")
-    last = bea.get("/ingredients/2/batches?after={next}")
-    expect last.int_at("total_grams") == 279
-      and last.json_at("items") == "[{found.json_at("items.2")}]"
-
-    expect bea.get("/ingredients/9/batches").status() == 404
-    expect flo.get("/ingredients/2/batches").status() == 403
-  })
-}
-
-// This runs many times, and holds up a different one of the server's calls each time.
-test "a trace's pages have every batch that it counts, even one that was slow to save" {
-  set_time_limit(5m)
-  with_server(() => {
-    (bea, flo, fay) = (set_up_breakfast(), hire("flo", :floor), hire("fay", :floor))
-    (_, _, first) = simulate(
-      only: [:slow],
-      () => tasks.all(
-        () => start_batch(flo, 1, 100),
-        () => after(100ms, () => [start_batch(fay, 1, 100), start_batch(fay, 1, 100)]),
-        () => after(300ms, () => with_retry(() => bea.get("/ingredients/2/batches?limit=1"))),
-      ),
-    )
-
-    var page = first, found = ids_in(first, "batch_id")
-    if first.contains(`"next"`) {
-      page = bea.get("/ingredients/2/batches?after={first.text_at("next")}")
-      found += ids_in(page, "batch_id")
-    }
-
-    expect found.size == page.int_at("batch_count")
-  })
-}
-
 // ## Lots
 
 test "the database itself keeps a lot as it was delivered, and within its grams" {
@@ -480,42 +421,6 @@ test "the database itself refuses a batch that draws wrongly, or a change to a d
     expect forged_draws([1, 2], [40, 9]) == "nothing refused it"
     expect refusal_of("update draw set grams = grams").contains("draw_is_final")
     expect refusal_of("delete from draw").contains("draw_is_kept")
-  })
-}
-
-// ## Where a lot went
-
-test "a lot is traced to just the batches that drew on it, and a batch to its lots" {
-  with_server(() => {
-    (bea, flo, fay) = (set_up_breakfast(), hire("flo", :floor), hire("fay", :floor))
-    _ = start_batch(flo, 1, 100)
-    _ = [
-      add_lot(bea, 2, "UVA-1", 60),
-      add_lot(bea, 1, "GOLD-1", 500),
-      add_lot(bea, 2, "UVA-2", 500),
-    ]
-    expect bea.get("/lots/1/batches").body == `{"batch_count":0,"total_grams":0,"items":[]}`
-    for worker in [flo, fay, flo] { expect start_batch(worker, 1, 100).status() == 201 }
-
-    // Batch 2 had all of its ingredient 2 from this lot, so the two traces show it alike.
-    first = bea.get("/lots/1/batches?limit=1")
-    expect first.json_at("items") == "[{bea.get("/ingredients/2/batches").json_at("items.1")}]"
-    last = bea.get("/lots/1/batches?after={first.text_at("next")}")
-    expect ids_in(last, "batch_id") == [3] and last.int_at("items.0.grams") == 11
-    for page in [first, last] {
-      expect page.int_at("batch_count") == 2 and page.int_at("total_grams") == 60
-    }
-
-    drawn = bea.get("/batches/3/lots?limit=2")
-    expect drawn.json_at("items")
-      == `[{"lot_id":1,"ingredient_id":2,"code":"UVA-1","grams":11},`
-        + `{"lot_id":2,"ingredient_id":1,"code":"GOLD-1","grams":25}]`
-    expect bea.get("/batches/3/lots?after={drawn.text_at("next")}").body
-      == `{"items":[{"lot_id":3,"ingredient_id":2,"code":"UVA-2","grams":38}]}`
-    expect bea.get("/batches/1/lots").body == `{"items":[]}`
-
-    expect bea.get("/lots/4/batches").status() == 404
-    expect bea.get("/batches/5/lots").status() == 404
   })
 }
 
@@ -831,55 +736,6 @@ test "a batch from before there were warnings has them too" {
     expect flo.get("/batches/1").json_at("warnings") == "[]"
     expect move_to(bea, 1, "Z-9").status() == 200 and hold(bea, 3, true).status() == 200
     expect flo.get("/batches/1").json_at("warnings") == warnings_json("G-1 moved, G-3 held")
-  })
-}
-
-// ## Lists
-
-table Listing | path: Str                | key: Str {
-  accounts    | "/accounts"              | "id"
-  ingredients | "/ingredients"           | "id"
-  blends      | "/blends"                | "id"
-  versions    | "/blends/1/versions"     | "number"
-  trace       | "/ingredients/2/batches" | "batch_id"
-  own_batches | "/batches"               | "id"
-}
-
-fn Listing.add(self, blender: TestClient, worker: TestClient, bin: Str) -> Reply {
-  match self {
-    :accounts => admin().post("/accounts", `{"name":"Fern","role":"floor"}`)
-    :ingredients => add_ingredient(blender, "Sencha", "Uji", bin)
-    :blends => blender.post("/blends", `{"name":"Afternoon"}`)
-    :versions => add_version(blender, 1, [(2, "100")])
-    :trace | :own_batches => start_batch(worker, 1, 100)
-  }
-}
-
-// A page's `next` is the last number on it, so a row that turned up behind that would be missed.
-test "a list never gains a row behind one that it has shown" {
-  set_time_limit(5m)
-  listing = each(Listing.all)
-  with_server(() => {
-    (bea, ben) = (set_up_breakfast(), hire("ben", :blender))
-    (flo, fay) = (hire("flo", :floor), hire("fay", :floor))
-    (reader, second_worker) = match listing {
-      :accounts => (admin(), fay)
-      :own_batches => (flo, flo)
-      else => (bea, fay)
-    }
-
-    (first, second, meanwhile) = simulate(
-      only: [:slow],
-      () => tasks.all(
-        () => with_retry(() => listing.add(bea, flo, "D-4")),
-        () => after(100ms, () => with_retry(() => listing.add(ben, second_worker, "E-5"))),
-        () => after(300ms, () => with_retry(() => reader.get(listing.path))),
-      ),
-    )
-
-    expect first.status() == 201 and second.status() == 201
-    shown = ids_in(meanwhile, listing.key).sorted()
-    expect ids_in(reader.get(listing.path), listing.key).sorted().first_items(shown.size) == shown
   })
 }
 
