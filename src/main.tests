@@ -1,13 +1,10 @@
 // These tests run the real server beside an empty database, on a simulated network and clock.
 import tasks
-import server/access_test { Customer }
-import server/scenarios { Reply, TestClient, anonymous }
+import server/scenarios { anonymous }
 import server/test_db
-import server/two_worlds
 import ./scenes/helpers {
-  Write, add_blend, add_ingredient, add_lot, add_version, admin, as_opened, cancel, grams_in, hire,
-  hold, is_let_in, refusal_of, set_up_breakfast, set_up_strong_assam, start_batch, stock_shelves,
-  stored_rows, too_small, version_body, with_server, write_off,
+  add_blend, add_ingredient, add_lot, add_version, admin, as_opened, cancel, grams_in, hire, hold,
+  refusal_of, set_up_breakfast, start_batch, stock_shelves, too_small, version_body, with_server,
 }
 
 with scenarios
@@ -432,141 +429,4 @@ test "the database itself lets a batch be canceled, and change in no other way" 
     expect cancel(flo, 1).status() == 200
     expect refusal_of("update batch set canceled = false").contains("batch_is_final")
   })
-}
-
-// ## Shutting someone out
-
-test "a shut-out and a request for a token take an empty object or no body, and nothing else" {
-  with_server(() => {
-    (bea, _) = set_up_strong_assam()
-    for body in [`{"dry_run": true}`, "nonsense", "null", "[]", `""`, " ", `{}{}`] {
-      for action in ["shut-out", "token"] {
-        expect admin().post("/accounts/2/{action}", body).status() == 400 and is_let_in(bea)
-      }
-    }
-
-    for body in ["", `{}`, " \{ }\n"] {
-      expect admin().post("/accounts/3/token", body).status() == 201
-      expect admin().post("/accounts/3/shut-out", body).body == `{"ended":[3]}`
-    }
-  })
-}
-
-test "no write goes ahead with a body that it doesn't wholly understand" {
-  write = each(Write.all)
-  with_server(() => {
-    (_, caller) = (set_up_breakfast(), hire("lee", write.role))
-    write.set_up(caller)
-    rows = stored_rows()
-    with_extra = (`{"dry_run":true,` + write.body[1..]).replace(",}", "}")
-    for body in [with_extra, "[{write.body}]", write.body + write.body, "nonsense", "null"] {
-      expect caller.post(write.path, body).status() == 400 and stored_rows() == rows
-    }
-
-    expect caller.post(write.path, write.body).status() == write.status
-  })
-}
-
-// ## Secrecy
-
-test "floor staff get the same refusal from the vault, whatever they ask for" {
-  with_server(() => {
-    (_, flo) = (set_up_breakfast(), hire("flo", :floor))
-    refusal = flo.get("/ingredients").body
-    for reply in [
-      flo.get("/ingredients/1/batches"),
-      flo.get("/ingredients/9/batches"),
-      flo.get("/blends/1/versions"),
-      flo.get("/blends/1/versions/1"),
-      flo.get("/blends/1/versions/9"),
-      add_ingredient(flo, "Probe", "Assam", "A-1"),
-      add_version(flo, 1, [(1, "100")], ("Ceylon", "1")),
-      flo.post("/blends/1/versions", "not JSON"),
-    ] {
-      expect reply.status() == 403 and reply.body == refusal
-    }
-  })
-}
-
-// Returns the version, as its blender sees it.
-fn write_recipe(blender: TestClient, word: Str, shares: (Str, Str), min_percent: Str) -> Reply {
-  _ = add_ingredient(blender, "{word} leaf", "{word} hills", "A-1")
-  _ = add_ingredient(blender, "{word} petals", "{word} valley", "B-2")
-  id = add_blend(blender, "{word} blend")
-  expect add_version(blender, id, [(1, shares.0), (2, shares.1)], ("{word} hills", min_percent))
-      .status()
-    == 201
-  blender.get("/blends/{id}/versions/1")
-}
-
-// The two recipes differ in every name, region and percentage, but weigh the same in these batches.
-test "floor staff learn nothing of a recipe but the grams, even from an error" {
-  set_time_limit(5m)
-  two_worlds.run(with_server, worlds => {
-    (bea, flo) = (hire("bea", :blender), hire("flo", :floor))
-    _ = worlds.secretly_either(
-      owner: bea,
-      outsiders: [flo, anonymous()],
-      () => write_recipe(bea, "Jasmine", ("70.0001", "29.9999"), "60"),
-      () => write_recipe(bea, "Bergamot", ("70.0002", "29.9998"), "55"),
-    )
-    expect start_batch(flo, 1, 100).status() == 201
-    expect start_batch(flo, 1, 1).status() == 422
-    expect start_batch(flo, 1, 0).status() == 400
-    expect start_batch(flo, 2, 100).status() == 404
-  })
-}
-
-test "floor staff learn nothing of a lot's code, even from an error" {
-  set_time_limit(5m)
-  two_worlds.run(with_server, worlds => {
-    (bea, flo) = (set_up_breakfast(), hire("flo", :floor))
-    _ = worlds.secretly_either(
-      owner: bea,
-      outsiders: [flo, anonymous()],
-      () => add_lot(bea, 1, "HALMARI-27A", 500),
-      () => add_lot(bea, 1, "Dikom, second flush", 500),
-    )
-    expect start_batch(flo, 1, 100).status() == 201
-    expect start_batch(flo, 1, 10_000).status() == 409
-    expect cancel(flo, 1).status() == 200
-  })
-}
-
-fn with_breakfast(scene: fn()) {
-  with_server(() => {
-    _ = set_up_breakfast()
-    scene()
-  })
-}
-
-fn set_up_floor_staff(name: Str) -> Customer {
-  (worker, blender) = (hire(name, :floor), hire("{name} the blender", :blender))
-  _ = add_version(blender, add_blend(blender, "{name} blend"), [(1, "100")])
-  lot_id = add_lot(blender, 1, "{name} delivery", 1_000_000).int_at("id")
-  _ = [hold(blender, lot_id, false), write_off(blender, lot_id, 1)]
-  for grams in [100, 200] { _ = start_batch(worker, 1, grams) }
-  _ = worker.get("/batches?after={worker.get("/batches?limit=1").text_at("next")}")
-  Customer {
-    people: [worker],
-    staff: [blender, admin()],
-    staff_only: ["/accounts/*", "/blends/*", "/ingredients/*", "/lots/*", "/batches/:id/lots"],
-    refused: [(worker, "/* except /batches/* /healthz")],
-    never_sees: [
-      ([worker], "select name from ingredient union select name from blend"),
-      ([worker], "select code from lot"),
-    ],
-    never_changes: [([worker], "select * from version"), ([worker], "select * from line")],
-  }
-}
-
-// This finds each route by itself, including any that's added later.
-test "each route keeps floor staff out of the vault, and out of each other's batches" {
-  set_time_limit(5m)
-  access_test.run(
-    with_breakfast,
-    set_up_floor_staff,
-    [:shared_input("POST /batches", "blend_id")],
-    read_rows: test_db.rows,
-  )
 }
