@@ -5,7 +5,7 @@ import server/test_db
 import ./helpers {
   add_blend, add_ingredient, add_lot, add_version, admin, after, as_canceled, cancel, draws_of,
   expect_every_gram, grams_in, hire, hold, ids_in, is_short, remaining, set_up_breakfast,
-  start_batch, too_small, totals_in, with_retry, with_server, write_off,
+  start_batch, too_small, totals_in, with_key, with_retry, with_server, write_off,
 }
 
 with scenarios
@@ -253,7 +253,7 @@ test "deliveries are drawn on, held, returned to and written off" {
 
     // There's enough for just one of two batches.
     _ = [hold(bea, 2, false), add_lot(bea, 2, "UVA-2", 1000)]
-    staff = [flo.with_header("idempotency-key", "a"), fay.with_header("idempotency-key", "b")]
+    staff = [with_key(flo, "a"), with_key(fay, "b")]
     replies = tasks.map_index(2, i => start_batch(staff[i], 1, 100))
     winner = if replies[0].status() == 201 { 0 } else { 1 }
     expect replies[winner].status() == 201 and is_short(replies[1 - winner], "C-3")

@@ -16,7 +16,7 @@ with scenarios
 // This runs many times, and loses a different reply inside `simulate` each time.
 test "a retry doesn't start a second batch, even if a reply is lost" {
   with_server(() => {
-    (_, flo) = (set_up_breakfast(), hire("flo", :floor).with_header("idempotency-key", "k"))
+    (_, flo) = (set_up_breakfast(), with_key(hire("flo", :floor), "k"))
     _ = simulate(only: [:lost_reply], () => start_batch(flo, 1, 100))
     expect start_batch(flo, 1, 100).int_at("steps.size") == 3
     expect flo.get("/batches").int_at("items.size") == 1
@@ -25,7 +25,7 @@ test "a retry doesn't start a second batch, even if a reply is lost" {
 
 test "a retry draws nothing more, even if a reply is lost" {
   with_server(() => {
-    (bea, flo) = (set_up_breakfast(), hire("flo", :floor).with_header("idempotency-key", "k"))
+    (bea, flo) = (set_up_breakfast(), with_key(hire("flo", :floor), "k"))
     expect add_lot(bea, 2, "A", 49).status() == 201
     _ = simulate(only: [:lost_reply], () => start_batch(flo, 1, 100))
     expect start_batch(flo, 1, 100).int_at("id") == flo.get("/batches").int_at("items.0.id")
@@ -36,7 +36,7 @@ test "a retry draws nothing more, even if a reply is lost" {
 test "a retry of a move doesn't undo a later one" {
   with_server(() => {
     bea = set_up_breakfast()
-    keyed = bea.with_header("idempotency-key", "k")
+    keyed = with_key(bea, "k")
     first = move_to(keyed, 2, "D-7")
     expect move_to(bea, 2, "E-5").status() == 200
     expect move_to(keyed, 2, "D-7").body == first.body and bins(bea) == ["C-3", "E-5", "B-2"]
@@ -47,7 +47,7 @@ test "a retry of a shut-out is told who lost a token, even if the first reply wa
   with_server(() => {
     ann = hire("ann", :admin)
     _ = issue(ann, add_account(ann, "bea", :blender), "bea")
-    owner = admin().with_header("idempotency-key", "k")
+    owner = with_key(admin(), "k")
     _ = simulate(only: [:lost_reply], () => shut_out(owner, 2))
     expect shut_out(owner, 2).body == `{"ended":[2,3]}`
   })
@@ -146,9 +146,9 @@ test "a key still belongs to one request, on any route" {
 // A write's reply is stored, so that it can be sent again.
 test "someone else's idempotency key doesn't fetch their reply" {
   with_server(() => {
-    bea = set_up_breakfast().with_header("idempotency-key", "k")
-    flo = hire("flo", :floor).with_header("idempotency-key", "k")
-    fay = hire("fay", :floor).with_header("idempotency-key", "k")
+    bea = with_key(set_up_breakfast(), "k")
+    flo = with_key(hire("flo", :floor), "k")
+    fay = with_key(hire("fay", :floor), "k")
     expect add_ingredient(bea, "Sencha", "Uji", "D-4").status() == 201
     expect add_ingredient(flo, "Sencha", "Uji", "D-4").status() == 403
     expect start_batch(flo, 1, 100).int_at("id") == 1
