@@ -223,17 +223,32 @@ pub fn bins(blender: TestClient) -> List<Text> {
   List.filled_by(page.int_at("items.size"), at => page.text_at("items.{at}.bin"))
 }
 
+data ListedLot is json.Json {
+  id: Int,
+  grams: Int,
+  remaining_grams: Int,
+  written_off_grams: Int,
+  held: Bool,
+}
+
+// Returns the lots of every ingredient, in order of id.
+fn all_lots(blender: TestClient) -> List<ListedLot> {
+  lots = ids_in(blender.get("/ingredients"), "id").flat_map(id => {
+    json.decode<List<ListedLot>>(blender.get("/ingredients/{id}/lots").json_at("items"))
+  })
+
+  lots.sorted_by(lot => lot.id)
+}
+
 // Returns the grams that remain of every lot, in order of id.
 pub fn remaining(blender: TestClient) -> List<Int> {
-  var lots = List<(Int, Int)>()
-  for id in ids_in(blender.get("/ingredients"), "id") {
-    page = blender.get("/ingredients/{id}/lots")
-    for at, lot_id in ids_in(page, "id") {
-      lots.push((lot_id, page.int_at("items.{at}.remaining_grams")))
-    }
-  }
+  all_lots(blender).map(lot => lot.remaining_grams)
+}
 
-  lots.sorted().map(((_, grams)) => grams)
+pub fn is_held(blender: TestClient, lot_id: Int) -> Bool {
+  lots = all_lots(blender)
+  lot = lots.first_where(each => each.id == lot_id) else panic("no such lot is listed")
+  lot.held
 }
 
 // Says what a batch drew, as in "96 g of lot 1, 30 g of lot 2".
@@ -245,12 +260,10 @@ pub fn draws_of(blender: TestClient, batch_id: Int) -> Text {
 
 // This asks only what the server itself says, so it needs no model.
 pub fn expect_every_gram(blender: TestClient) {
-  for id in ids_in(blender.get("/ingredients"), "id") {
-    for lot in json.parse(blender.get("/ingredients/{id}/lots").body).at("items").items() {
-      (left, lost) = (lot.at("remaining_grams").int(), lot.at("written_off_grams").int())
-      used = blender.get("/lots/{lot.at("id").int()}/batches").int_at("total_grams")
-      expect left >= 0 and lot.at("grams").int() == left + lost + used
-    }
+  for lot in all_lots(blender) {
+    used = blender.get("/lots/{lot.id}/batches").int_at("total_grams")
+    expect lot.remaining_grams >= 0
+    expect lot.grams == lot.remaining_grams + lot.written_off_grams + used
   }
 }
 

@@ -1,12 +1,12 @@
 // Repeating a write with its idempotency key. The models in tokens.tests and stock_model.tests also
 // repeat each shut-out, hold and release in their histories.
 import tasks
-import server/scenarios { TestClient }
+import server/scenarios
 import server/test_db
 import ./helpers {
-  add_account, add_ingredient, add_lot, admin, after, bins, hire, hold, is_let_in, is_stale, issue,
-  move_to, remaining, set_up_breakfast, set_up_strong_assam, shut_out, start_batch, stored_rows,
-  with_key, with_retry, with_server, write_off,
+  add_account, add_ingredient, add_lot, admin, after, bins, hire, hold, is_held, is_let_in,
+  is_stale, issue, move_to, remaining, set_up_breakfast, set_up_strong_assam, shut_out, start_batch,
+  stored_rows, with_key, with_retry, with_server, write_off,
 }
 
 with scenarios
@@ -54,10 +54,6 @@ test "a retry of a shut-out is told who lost a token, even if the first reply wa
 }
 
 // ## Unless what it asked for no longer stands
-
-fn is_held(blender: TestClient, lot_id: Int) -> Bool {
-  blender.get("/ingredients/1/lots").json_at("items.{lot_id - 1}.held") == "true"
-}
 
 test "a repeated hold or release gets 200 only while it stands" {
   with_server(() => {
