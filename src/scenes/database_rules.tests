@@ -1,8 +1,9 @@
 // What the database itself refuses, when a statement is sent behind the server's back.
+import sql
 import server/scenarios
 import ./helpers {
   add_ingredient, add_lot, add_version, as_opened, cancel, grams_in, hire, hold, refusal_of,
-  set_up_breakfast, start_batch, with_server,
+  set_up_breakfast, start_batch, with_server, write_directly,
 }
 
 with scenarios
@@ -79,15 +80,15 @@ test "the database itself refuses a flawed version, or a change to one" {
 
 // ## Batches
 
-// Records a 100 g batch of blend 1 behind the server's back.
-fn forged_batch(ingredient_ids: [Int], grams: [Int], version_number: Int = 1) -> Text {
-  refusal_of("""
+// Returns a statement that records a 100 g batch of blend 1, with these weights.
+fn forged_batch(ingredient_ids: [Int], grams: [Int], version_number: Int = 1) -> sql.Statement {
+  """
     with added as (
       insert into batch (blend_id, version_number, grams, started_by)
       values (1, {version_number}, 100, 2) returning id)
     insert into weight
     select id, unnest({ingredient_ids}::bigint[]), unnest({grams}::bigint[]) from added
-    """)
+    """
 }
 
 test "the database itself refuses a wrong batch, or a change to one" {
@@ -95,10 +96,10 @@ test "the database itself refuses a wrong batch, or a change to one" {
     (bea, flo) = (set_up_breakfast(), hire("flo", :floor))
     expect start_batch(flo, 1, 100).status() == 201
     expect add_ingredient(bea, "Sencha", "Uji", "D-4").status() == 201
-    expect forged_batch([1, 2, 3], [26, 49, 26]).contains("batch_adds_up")
-    expect forged_batch([1, 2, 3], [25, 50, 25]).contains("batch_meets_claim")
-    expect forged_batch([2], [100]).contains("batch_meets_claim")
-    expect forged_batch([1, 2, 3], [25, 49, 26]) == "nothing refused it"
+    expect refusal_of(forged_batch([1, 2, 3], [26, 49, 26])).contains("batch_adds_up")
+    expect refusal_of(forged_batch([1, 2, 3], [25, 50, 25])).contains("batch_meets_claim")
+    expect refusal_of(forged_batch([2], [100])).contains("batch_meets_claim")
+    write_directly(forged_batch([1, 2, 3], [25, 49, 26]))
     expect refusal_of("insert into weight values (1, 4, 1)").contains("batch_adds_up")
     expect refusal_of("update batch set started_by = 1").contains("batch_is_final")
     expect refusal_of("update weight set grams = grams").contains("weight_is_final")
@@ -119,20 +120,20 @@ test "the database itself refuses a batch that isn't its version, to within a gr
     expect add_version(bea, 1, [(1, "25"), (2, "50"), (3, "25")]).int_at("number") == 2
     expect add_version(bea, 1, [(1, "25.0001"), (2, "74.9999")]).int_at("number") == 3
     expect add_version(bea, 1, [(1, "99.9"), (2, "0.1")]).int_at("number") == 4
-    for refusal in [
+    for forged in [
       forged_batch([1, 2, 4], [25, 49, 26]),  // Another tea from Assam stands in for one.
       forged_batch([1, 2, 3], [24, 49, 27]),
       forged_batch([1, 2, 3], [25, 49, 26], version_number: 2),  // Two are exactly a gram out.
       forged_batch([1, 2], [24, 76], version_number: 3),
       forged_batch([1], [100], version_number: 4),  // Even 0.1 g can't be left out.
     ] {
-      expect refusal.contains("batch_weighs_each_line")
+      expect refusal_of(forged).contains("batch_weighs_each_line")
     }
 
-    expect forged_batch([1, 2, 4], [25, 74, 1], version_number: 3)
+    expect refusal_of(forged_batch([1, 2, 4], [25, 74, 1], version_number: 3))
       .contains("batch_weighs_nothing_else")
-    expect forged_batch([1, 2], [26, 74], version_number: 3) == "nothing refused it"
-    expect forged_batch([1, 2, 3], [25, 50, 25], version_number: 2) == "nothing refused it"
+    write_directly(forged_batch([1, 2], [26, 74], version_number: 3))
+    write_directly(forged_batch([1, 2, 3], [25, 50, 25], version_number: 2))
   })
 }
 
@@ -140,9 +141,8 @@ test "the database itself keeps a batch's bins when an ingredient moves" {
   with_server(() => {
     (_, flo) = (set_up_breakfast(), hire("flo", :floor))
     batch = start_batch(flo, 1, 100)
-    expect forged_batch([1, 2, 3], [25, 49, 26]) == "nothing refused it"  // It has no from_bin.
-    expect refusal_of("update ingredient set first_bin = bin, bin = 'Z-9' where id = 2")
-      == "nothing refused it"
+    write_directly(forged_batch([1, 2, 3], [25, 49, 26]))  // It has no from_bin.
+    write_directly("update ingredient set first_bin = bin, bin = 'Z-9' where id = 2")
     expect flo.get("/batches/1").body == as_opened(batch.body, "A-1 moved")
     expect grams_in(start_batch(flo, 1, 100)) == [26, 25, 49]
 
@@ -154,7 +154,7 @@ test "the database itself keeps a batch's bins when an ingredient moves" {
     expect refusal_of("update weight set from_bin = 'Z-9'").contains("weight_is_final")
 
     // An older build would save the first of these. The second names the bin that was left.
-    expect forged_batch([1, 2, 3], [25, 49, 26]).contains("batch_names_current_bins")
+    expect refusal_of(forged_batch([1, 2, 3], [25, 49, 26])).contains("batch_names_current_bins")
     expect refusal_of("""
       with added as (
         insert into batch (blend_id, version_number, grams, started_by)
@@ -192,9 +192,10 @@ test "the database itself keeps a lot as it was delivered, and within its grams"
   })
 }
 
-// Records a 100 g batch of blend 1, with these draws, behind the server's back.
-fn forged_draws(lot_ids: [Int], grams: [Int]) -> Text {
-  refusal_of("""
+// Returns a statement that records a 100 g batch of blend 1, with its right weights and these
+// draws.
+fn forged_draws(lot_ids: [Int], grams: [Int]) -> sql.Statement {
+  """
     with added as (
       insert into batch (blend_id, version_number, grams, started_by)
       values (1, 1, 100, 2) returning id),
@@ -202,7 +203,7 @@ fn forged_draws(lot_ids: [Int], grams: [Int]) -> Text {
       insert into weight select id, unnest(array[1, 2, 3]), unnest(array[25, 49, 26]) from added)
     insert into draw
     select id, unnest({lot_ids}::bigint[]), unnest({grams}::bigint[]) from added
-    """)
+    """
 }
 
 test "the database itself refuses a batch that draws wrongly, or a change to a draw" {
@@ -211,17 +212,17 @@ test "the database itself refuses a batch that draws wrongly, or a change to a d
     expect add_ingredient(bea, "Sencha", "Uji", "D-4").status() == 201
     for id in [2, 2, 2, 4] { expect add_lot(bea, id, "A", 100).status() == 201 }
     expect hold(bea, 3, true).status() == 200
-    for refusal in [
+    for forged in [
       forged_batch([1, 2, 3], [25, 49, 26]),  // An older build would save this.
       forged_draws([1], [48]),
       forged_draws([1, 2], [49, 1]),
     ] {
-      expect refusal.contains("batch_draws_its_weights")
+      expect refusal_of(forged).contains("batch_draws_its_weights")
     }
 
-    expect forged_draws([3], [49]).contains("draw_is_of_a_usable_lot")
-    expect forged_draws([1, 4], [49, 1]).contains("draw_is_of_a_usable_lot")
-    expect forged_draws([1, 2], [40, 9]) == "nothing refused it"
+    expect refusal_of(forged_draws([3], [49])).contains("draw_is_of_a_usable_lot")
+    expect refusal_of(forged_draws([1, 4], [49, 1])).contains("draw_is_of_a_usable_lot")
+    write_directly(forged_draws([1, 2], [40, 9]))
     expect refusal_of("update draw set grams = grams").contains("draw_is_final")
     expect refusal_of("delete from draw").contains("draw_is_kept")
   })

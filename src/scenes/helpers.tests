@@ -295,13 +295,17 @@ pub fn stored_rows() -> List<List<Text?>> {
     """)
 }
 
-// Sends a statement straight to the database, and returns why it was refused.
-pub fn refusal_of(statement: sql.Statement) -> Text {
+// Sends a statement straight to the database. The test fails if that refuses it.
+pub fn write_directly(statement: sql.Statement) {
   with db.Pool = db.new_pool(), db.Db = test_db.of_scene() {
-    db.transaction(tx => tx.execute(statement)) catch e { return e.operator_message() }
+    db.transaction(tx => tx.execute(statement))
   }
+}
 
-  "nothing refused it"
+// Returns why the database refuses a statement. The test fails if it doesn't.
+pub fn refusal_of(statement: sql.Statement) -> Text {
+  write_directly(statement) catch e { return e.operator_message() }
+  panic("the database accepted a statement that it should refuse")
 }
 
 // ## What older builds left

@@ -11,6 +11,7 @@ import ./helpers {
   Turn, Write, add_account, add_blend, add_ingredient, add_version, admin, admin_token, after,
   as_opened, hire, ids_in, is_let_in, is_stale, issue, old_token, refusal_of, set_up_breakfast,
   shut_out, start_batch, stock_shelves, stored_rows, with_key, with_retry, with_server, with_token,
+  write_directly,
 }
 
 with scenarios
@@ -294,9 +295,9 @@ test "an old token keeps working, and comes from every admin but from nobody els
 test "a token that an older build issues during a deploy comes from every admin" {
   with_server(() => {
     _ = [hire("ann", :admin), hire("sam", :admin), hire("bea", :blender), hire("flo", :floor)]
-    expect refusal_of(
+    write_directly(
       "update account set token_hash = sha256('an old token, of the account 3') where id = 3"
-    ) == "nothing refused it"
+    )
     _ = issue(old_token(3), 4, "bea")
     expect listed_tokens() == "no issuer, by 1, no issuer, by 3, by 1"
     expect shut_out(admin(), 2).body == `{"ended":[2,3,4]}`
