@@ -1,14 +1,10 @@
 // Canceling a batch, which returns its grams to their lots.
 import sql
 import tasks
-import server/db { Schema }
 import server/scenarios
-import server/test_db
-import ../database
-import ../main
 import ./helpers {
-  add_lot, admin, admin_token, after, as_canceled, as_opened, cancel, draws_of, expect_every_gram,
-  grams_in, hire, hold, old_token, remaining, set_up_breakfast, start_batch, with_retry,
+  add_lot, admin, after, as_canceled, as_opened, cancel, draws_of, expect_every_gram, grams_in,
+  hire, hold, old_token, remaining, set_up_breakfast, start_batch, with_old_database, with_retry,
   with_server,
 }
 
@@ -79,8 +75,6 @@ test "two cancels at once return a batch's grams once, while another batch draws
 
 test "a database from before there were lots keeps its batches, which can be canceled" {
   old_rows: Sql = """
-    insert into account (name, role, token_hash)
-    values ('flo', 'floor', sha256('an old token, of the account 2'));
     insert into ingredient (name, region, bin) values ('Halmari Gold', 'assam', 'C-3');
     insert into blend (name) values ('Plain');
     with added as (insert into version (blend_id, number, created_by) values (1, 1, 1) returning id)
@@ -89,22 +83,16 @@ test "a database from before there were lots keeps its batches, which can be can
       insert into batch (blend_id, version_number, grams, started_by) values (1, 1, 70, 2) returning id)
     insert into weight select id, 1, 70 from added
     """
-  test_db.run(
-    main.main,
-    database.Migrations.steps[..27],
-    settings: ["ADMIN_TOKEN={admin_token}"],
-    inserts: [old_rows],
-    () => {
-      (bea, flo) = (hire("bea", :blender), old_token(2))
-      batch = flo.get("/batches/1")
-      expect batch.json_at("steps") == `[{"bin":"C-3","grams":70}]`
-      expect batch.json_at("canceled") == "false"
-      expect grams_in(start_batch(flo, 1, 1_000_000_000)) == [1_000_000_000]
+  with_old_database(:before_lots, [("flo", :floor)], [old_rows], () => {
+    (bea, flo) = (hire("bea", :blender), old_token(2))
+    batch = flo.get("/batches/1")
+    expect batch.json_at("steps") == `[{"bin":"C-3","grams":70}]`
+    expect batch.json_at("canceled") == "false"
+    expect grams_in(start_batch(flo, 1, 1_000_000_000)) == [1_000_000_000]
 
-      // It drew on no lot, so it returns nothing to one.
-      _ = [add_lot(bea, 1, "A", 500), start_batch(flo, 1, 100)]
-      expect as_opened(cancel(flo, 1).body) == as_canceled(batch.body)
-      expect remaining(bea) == [400] and draws_of(bea, 1) == ""
-    },
-  )
+    // It drew on no lot, so it returns nothing to one.
+    _ = [add_lot(bea, 1, "A", 500), start_batch(flo, 1, 100)]
+    expect as_opened(cancel(flo, 1).body) == as_canceled(batch.body)
+    expect remaining(bea) == [400] and draws_of(bea, 1) == ""
+  })
 }

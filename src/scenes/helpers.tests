@@ -12,11 +12,14 @@ import ../main
 
 // ## The server and its callers
 
-pub const admin_token: Str = "the admin's token for tests"
+const admin_token: Str = "the admin's token for tests"
 
-pub fn with_server(scene: fn()) {
-  test_db.run(main.main, database.Migrations.steps, settings: ["ADMIN_TOKEN={admin_token}"], scene)
+// The database has had `steps` and then `inserts` by the time that the server starts.
+fn run_server(steps: [db.Step], inserts: [Sql], scene: fn()) {
+  test_db.run(main.main, steps, settings: ["ADMIN_TOKEN={admin_token}"], inserts: inserts, scene)
 }
+
+pub fn with_server(scene: fn()) { run_server(database.Migrations.steps, [], scene) }
 
 pub fn with_token(name: Str, token: Str) -> TestClient {
   as_user(name).with_header("authorization", "Bearer {token}")
@@ -310,6 +313,34 @@ pub fn refusal_of(statement: sql.Statement) -> Text {
 
 // ## What older builds left
 
-pub fn old_token(id: Int) -> TestClient {
-  with_token("old {id}", "an old token, of the account {id}")
+// Each of these builds had run this many of the steps in database.stet. Steps are only ever added
+// at the end, so the counts stay right.
+pub table OldBuild        | step_count: Int {
+  before_first_admin_rule | 25  // Next is first_admin_has_no_stored_token.
+  before_token_origins    | 26  // Next is add_token_origin.
+  before_lots             | 27  // Next is create_lot.
+  before_moves            | 39  // Next is add_weight_from_bin.
+  before_warnings         | 44  // The last drops ingredient_is_final. Warnings needed no step.
+}
+
+// Starts today's server on a database that an older build left. The accounts get the ids from 2 on,
+// each with its `old_token`. Then `rows` are written, as that build would have written them.
+pub fn with_old_database(build: OldBuild, accounts: [(Str, Role)], rows: [Sql], scene: fn()) {
+  var inserts = List<Sql>()
+  for at, (name, role) in accounts {
+    inserts.push("insert into account (name, role) values ({name}, {role})")
+    inserts.push(old_token_update(at + 2).as_sql())
+  }
+
+  inserts.extend(rows)
+  run_server(database.Migrations.steps[..build.step_count], inserts, scene)
+}
+
+fn old_token_text(id: Int) -> Text { "an old token, of the account {id}" }
+
+pub fn old_token(id: Int) -> TestClient { with_token("old {id}", old_token_text(id)) }
+
+// Returns a statement that gives an account its `old_token`, and records no origin.
+pub fn old_token_update(id: Int) -> sql.Statement {
+  "update account set token_hash = sha256(convert_to({old_token_text(id)}, 'UTF8')) where id = {id}"
 }

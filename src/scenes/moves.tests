@@ -1,15 +1,12 @@
 // Moving an ingredient to another bin.
 import sql
 import tasks
-import server/db { Schema }
 import server/scenarios
 import server/test_db
-import ../database
-import ../main
 import ./helpers {
-  add_blend, add_ingredient, add_lot, add_version, admin, admin_token, after, as_canceled,
-  as_opened, bins, cancel, hire, ids_in, is_short, is_taken, move_to, old_token, remaining,
-  set_up_breakfast, start_batch, stored_rows, with_retry, with_server,
+  add_blend, add_ingredient, add_lot, add_version, admin, after, as_canceled, as_opened, bins,
+  cancel, hire, ids_in, is_short, is_taken, move_to, old_token, remaining, set_up_breakfast,
+  start_batch, stored_rows, with_old_database, with_retry, with_server,
 }
 
 with scenarios
@@ -114,8 +111,6 @@ test "two ingredients swap by way of a spare bin, and earlier batches keep their
 
 test "in a database from before there were moves, an ingredient moves and a batch keeps its steps" {
   old_rows: Sql = """
-    insert into account (name, role, token_hash)
-    values ('flo', 'floor', sha256('an old token, of the account 2'));
     insert into ingredient (name, region, bin)
     values ('Halmari Gold', 'assam', 'C-3'), ('Uva Highlands', 'ceylon', 'A-1');
     insert into lot (ingredient_id, code, grams, remaining_grams)
@@ -130,36 +125,30 @@ test "in a database from before there were moves, an ingredient moves and a batc
     weighed as (insert into weight select id, unnest(array[1, 2]), unnest(array[51, 49]) from added)
     insert into draw select id, unnest(array[1, 2]), unnest(array[51, 49]) from added
     """
-  test_db.run(
-    main.main,
-    database.Migrations.steps[..39],
-    settings: ["ADMIN_TOKEN={admin_token}"],
-    inserts: [old_rows],
-    () => {
-      (bea, flo) = (hire("bea", :blender), old_token(2))
-      old_batch = flo.get("/batches/1")
-      old_sheet = old_batch.body.replace(`,"warnings":[]`, "")
-      expect old_batch.json_at("steps") == `[{"bin":"A-1","grams":49},{"bin":"C-3","grams":51}]`
-      expect move_to(bea, 2, "D-7").status() == 200
-      batch = start_batch(flo, 1, 100)
-      expect batch.json_at("steps") == `[{"bin":"C-3","grams":51},{"bin":"D-7","grams":49}]`
+  with_old_database(:before_moves, [("flo", :floor)], [old_rows], () => {
+    (bea, flo) = (hire("bea", :blender), old_token(2))
+    old_batch = flo.get("/batches/1")
+    old_sheet = old_batch.body.replace(`,"warnings":[]`, "")
+    expect old_batch.json_at("steps") == `[{"bin":"A-1","grams":49},{"bin":"C-3","grams":51}]`
+    expect move_to(bea, 2, "D-7").status() == 200
+    batch = start_batch(flo, 1, 100)
+    expect batch.json_at("steps") == `[{"bin":"C-3","grams":51},{"bin":"D-7","grams":49}]`
 
-      for (id, bin, old_warnings, warnings) in [
-        (2, "B-2", "A-1 moved", "D-7 moved"),
-        (1, "A-1", "A-1 moved, C-3 moved", "C-3 moved, D-7 moved"),
-        (2, "C-3", "A-1 moved, C-3 moved", "C-3 moved, D-7 moved"),
-        (1, "D-7", "A-1 moved, C-3 moved", "C-3 moved, D-7 moved"),
-        (2, "A-1", "C-3 moved", "C-3 moved, D-7 moved"),
-      ] {
-        expect move_to(bea, id, bin).status() == 200
-        expect flo.get("/batches/1").body == as_opened(old_sheet, old_warnings)
-        expect flo.get("/batches/2").body == as_opened(batch.body, warnings)
-      }
+    for (id, bin, old_warnings, warnings) in [
+      (2, "B-2", "A-1 moved", "D-7 moved"),
+      (1, "A-1", "A-1 moved, C-3 moved", "C-3 moved, D-7 moved"),
+      (2, "C-3", "A-1 moved, C-3 moved", "C-3 moved, D-7 moved"),
+      (1, "D-7", "A-1 moved, C-3 moved", "C-3 moved, D-7 moved"),
+      (2, "A-1", "C-3 moved", "C-3 moved, D-7 moved"),
+    ] {
+      expect move_to(bea, id, bin).status() == 200
+      expect flo.get("/batches/1").body == as_opened(old_sheet, old_warnings)
+      expect flo.get("/batches/2").body == as_opened(batch.body, warnings)
+    }
 
-      expect remaining(bea) == [498, 502]
-      expect cancel(flo, 1).body == as_canceled(old_sheet) and remaining(bea) == [549, 551]
-    },
-  )
+    expect remaining(bea) == [498, 502]
+    expect cancel(flo, 1).body == as_canceled(old_sheet) and remaining(bea) == [549, 551]
+  })
 }
 
 // This runs many times, and holds up a different one of the server's calls each time.

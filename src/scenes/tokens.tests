@@ -1,17 +1,13 @@
 // Accounts and their tokens: who may issue one, and which ones a new token or a shut-out ends.
 import json
-import sql
 import tasks
-import server/db { Schema }
 import server/scenarios { Reply, TestClient, anonymous }
-import server/test_db
-import ../database
-import ../main
+import ../access { Role }
 import ./helpers {
-  Turn, Write, add_account, add_blend, add_ingredient, add_version, admin, admin_token, after,
-  as_opened, hire, ids_in, is_let_in, is_stale, issue, old_token, refusal_of, set_up_breakfast,
-  shut_out, start_batch, stock_shelves, stored_rows, with_key, with_retry, with_server, with_token,
-  write_directly,
+  Turn, Write, add_account, add_blend, add_ingredient, add_version, admin, after, as_opened, hire,
+  ids_in, is_let_in, is_stale, issue, old_token, old_token_update, refusal_of, set_up_breakfast,
+  shut_out, start_batch, stock_shelves, stored_rows, with_key, with_old_database, with_retry,
+  with_server, with_token, write_directly,
 }
 
 with scenarios
@@ -247,38 +243,24 @@ test "once an admin is shut out, nothing more is saved under a token that came f
 // ## Tokens from older builds
 
 test "a token that an older build issued to the first admin stops working" {
-  older_steps = database.Migrations.steps[..25]
-  stored: Sql = "update account set token_hash = sha256('an old token, from an older build')"
-  test_db.run(
-    main.main,
-    older_steps,
-    settings: ["ADMIN_TOKEN={admin_token}"],
-    inserts: [stored],
-    () => {
-      expect with_token("old", "an old token, from an older build").get("/blends").status() == 401
-      expect admin().get("/blends").status() == 403
-      expect refusal_of("update account set token_hash = 'x'").contains("has_no_stored_token")
-    },
-  )
+  with_old_database(:before_first_admin_rule, [], [old_token_update(1).as_sql()], () => {
+    expect old_token(1).get("/blends").status() == 401
+    expect admin().get("/blends").status() == 403
+    expect refusal_of("update account set token_hash = 'x'").contains("has_no_stored_token")
+  })
 }
 
 // A build that recorded no issuers left the admins 2 and 3, the blender 4 and the floor workers 5
 // and 6, each with a token.
 fn with_old_accounts(scene: fn()) {
-  accounts: Sql = """
-    insert into account (name, role)
-    values ('al', 'admin'), ('amy', 'admin'), ('bea', 'blender'), ('flo', 'floor'), ('fay', 'floor')
-    """
-  tokens: Sql = """
-    update account set token_hash = sha256(('an old token, of the account ' || id)::bytea) where id > 1
-    """
-  test_db.run(
-    main.main,
-    database.Migrations.steps[..26],
-    settings: ["ADMIN_TOKEN={admin_token}"],
-    inserts: [accounts, tokens],
-    scene,
-  )
+  accounts: List<(Str, Role)> = [
+    ("al", :admin),
+    ("amy", :admin),
+    ("bea", :blender),
+    ("flo", :floor),
+    ("fay", :floor),
+  ]
+  with_old_database(:before_token_origins, accounts, [], scene)
 }
 
 test "an old token keeps working, and comes from every admin but from nobody else" {
@@ -295,9 +277,7 @@ test "an old token keeps working, and comes from every admin but from nobody els
 test "a token that an older build issues during a deploy comes from every admin" {
   with_server(() => {
     _ = [hire("ann", :admin), hire("sam", :admin), hire("bea", :blender), hire("flo", :floor)]
-    write_directly(
-      "update account set token_hash = sha256('an old token, of the account 3') where id = 3"
-    )
+    write_directly(old_token_update(3))
     _ = issue(old_token(3), 4, "bea")
     expect listed_tokens() == "no issuer, by 1, no issuer, by 3, by 1"
     expect shut_out(admin(), 2).body == `{"ended":[2,3,4]}`

@@ -1,13 +1,9 @@
 // What opening a batch warns of, once its tea has moved or is held.
 import sql
-import server/db { Schema }
 import server/scenarios { TestClient }
-import server/test_db
-import ../database
-import ../main
 import ./helpers {
-  admin_token, as_canceled, as_opened, cancel, hold, move_to, old_token, set_up_strong_assam,
-  start_batch, warnings_json, with_server,
+  as_canceled, as_opened, cancel, hold, move_to, old_token, set_up_strong_assam, start_batch,
+  warnings_json, with_old_database, with_server,
 }
 
 with scenarios
@@ -71,9 +67,6 @@ test "an opened batch warns once of each step that drew on a held lot, until it'
 // The build before there were warnings left what set_up_strong_assam does, and a first batch.
 fn with_old_strong_assam(scene: fn()) {
   old_rows: Sql = """
-    insert into account (name, role, token_hash) values
-      ('bea', 'blender', sha256('an old token, of the account 2')),
-      ('flo', 'floor', sha256('an old token, of the account 3'));
     insert into ingredient (name, region, bin)
     values ('Uva Highlands', 'ceylon', 'G-1'), ('Halmari Gold', 'assam', 'G-3');
     insert into lot (ingredient_id, code, grams, remaining_grams)
@@ -90,13 +83,7 @@ fn with_old_strong_assam(scene: fn()) {
       select id, unnest(array[1, 2]), unnest(array[20, 80]), unnest(array['G-1', 'G-3']) from added)
     insert into draw select id, unnest(array[1, 2, 3]), unnest(array[20, 50, 30]) from added
     """
-  test_db.run(
-    main.main,
-    database.Migrations.steps[..44],
-    settings: ["ADMIN_TOKEN={admin_token}"],
-    inserts: [old_rows],
-    scene,
-  )
+  with_old_database(:before_warnings, [("bea", :blender), ("flo", :floor)], [old_rows], scene)
 }
 
 test "a batch from before there were warnings has them too" {
