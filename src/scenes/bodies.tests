@@ -1,7 +1,8 @@
 // Which bodies a write accepts, whatever it's for.
 import server/scenarios
 import ./helpers {
-  Write, admin, hire, is_let_in, set_up_breakfast, set_up_strong_assam, stored_rows, with_server,
+  Write, admin, hire, ids_in, is_let_in, set_up_breakfast, set_up_plain_assam, set_up_strong_assam,
+  start_batch, stored_rows, with_server,
 }
 
 with scenarios
@@ -34,5 +35,23 @@ test "a shut-out and a request for a token take an empty object or no body, and 
       expect admin().post("/accounts/3/token", body).status() == 201
       expect admin().post("/accounts/3/shut-out", body).body == `{"ended":[3]}`
     }
+  })
+}
+
+test "a cancel needs its empty object, and can't leave the body out" {
+  with_server(() => {
+    (_, flo) = set_up_plain_assam()
+    expect start_batch(flo, 1, 100).status() == 201
+    expect flo.post("/batches/1/cancel", "").status() == 400
+    expect flo.post("/batches/1/cancel", `{}`).status() == 200
+  })
+}
+
+test "a body has up to 64 KiB" {
+  with_server(() => {
+    (bea, _) = set_up_plain_assam()
+    expect bea.post("/blends", `{"name":"Big"}`.pad_end(65_536)).status() == 201
+    expect bea.post("/blends", `{"name":"Big"}`.pad_end(65_537)).status() == 413
+    expect ids_in(bea.get("/blends"), "id") == [1, 2]
   })
 }

@@ -144,17 +144,30 @@ pub fn set_up_breakfast() -> TestClient {
   bea
 }
 
+fn set_up_two_teas() -> (TestClient, TestClient) {
+  (bea, flo) = (hire("bea", :blender), hire("flo", :floor))
+  _ = add_ingredient(bea, "Uva Highlands", "Ceylon", "G-1")
+  _ = add_ingredient(bea, "Halmari Gold", "Assam", "G-3")
+  _ = add_lot(bea, 1, "UVA-1", 600)
+  (bea, flo)
+}
+
 // Blend 1 is 20% of ingredient 1, from G-1, and 80% of ingredient 2, from G-3. A first batch of
 // 100 g draws on all three lots. Returns the blender and the floor worker, who are accounts 2
 // and 3.
 pub fn set_up_strong_assam() -> (TestClient, TestClient) {
-  (bea, flo) = (hire("bea", :blender), hire("flo", :floor))
-  _ = add_ingredient(bea, "Uva Highlands", "Ceylon", "G-1")
-  _ = add_ingredient(bea, "Halmari Gold", "Assam", "G-3")
-  _ = [add_lot(bea, 1, "UVA-1", 600), add_lot(bea, 2, "GOLD-1", 50), add_lot(bea, 2, "GOLD-2", 600)]
+  (bea, flo) = set_up_two_teas()
+  _ = [add_lot(bea, 2, "GOLD-1", 50), add_lot(bea, 2, "GOLD-2", 600)]
   expect add_version(bea, add_blend(bea, "Strong"), [(1, "20"), (2, "80")], ("Assam", "80"))
       .status()
     == 201
+  (bea, flo)
+}
+
+// This is like `set_up_strong_assam`, but the blend has no claim, and ingredient 2 has no lot.
+pub fn set_up_plain_assam() -> (TestClient, TestClient) {
+  (bea, flo) = set_up_two_teas()
+  expect add_version(bea, add_blend(bea, "Plain"), [(1, "20"), (2, "80")]).status() == 201
   (bea, flo)
 }
 

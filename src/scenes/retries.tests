@@ -4,9 +4,10 @@ import tasks
 import server/scenarios
 import server/test_db
 import ./helpers {
-  add_account, add_ingredient, add_lot, admin, after, bins, hire, hold, is_held, is_let_in,
-  is_stale, issue, move_to, remaining, set_up_breakfast, set_up_strong_assam, shut_out, start_batch,
-  stored_rows, with_key, with_retry, with_server, write_off,
+  add_account, add_ingredient, add_lot, admin, after, bins, cancel, hire, hold, ids_in, is_held,
+  is_let_in, is_short, is_stale, issue, move_to, remaining, set_up_breakfast, set_up_plain_assam,
+  set_up_strong_assam, shut_out, start_batch, stored_rows, with_key, with_retry, with_server,
+  with_token, write_off,
 }
 
 with scenarios
@@ -149,5 +150,49 @@ test "someone else's idempotency key doesn't fetch their reply" {
     expect add_ingredient(flo, "Sencha", "Uji", "D-4").status() == 403
     expect start_batch(flo, 1, 100).int_at("id") == 1
     expect start_batch(fay, 1, 100).int_at("id") == 2
+  })
+}
+
+// ## Keys from start to end
+
+test "a repeat gets its reply as it was, but a refusal or a token isn't kept for one" {
+  with_server(() => {
+    (bea, flo) = set_up_plain_assam()
+
+    // The batch has been canceled since its first reply.
+    started = start_batch(with_key(flo, "b"), 1, 100)
+    expect flo.post("/batches/1/cancel", "").status() == 400 and cancel(flo, 1).status() == 200
+    started_again = start_batch(with_key(flo, "b"), 1, 100)
+    expect started_again.status() == 201 and started_again.body == started.body
+    expect started.json_at("canceled") == "false"
+    expect flo.get("/batches/1").json_at("canceled") == "true" and remaining(bea) == [600]
+
+    // The hold stands again, though the lot has lost 10 g and been released in between.
+    held = hold(with_key(bea, "h"), 1, true)
+    for _ in 0..2 {
+      reply = write_off(with_key(bea, "w"), 1, 10)
+      expect reply.status() == 200 and reply.int_at("remaining_grams") == 590
+    }
+
+    expect hold(bea, 1, false).status() == 200 and hold(bea, 1, true).status() == 200
+    held_again = hold(with_key(bea, "h"), 1, true)
+    expect held_again.status() == 200 and held_again.body == held.body
+    expect held.json_at("held") == "true" and held.int_at("remaining_grams") == 600
+    expect remaining(bea) == [590]
+    expect bea.get("/ingredients/1/lots").int_at("items.0.written_off_grams") == 10
+
+    // A refusal doesn't use up its key.
+    expect is_short(start_batch(with_key(flo, "c"), 1, 100), "G-1")
+    expect hold(bea, 1, false).status() == 200
+    second = start_batch(with_key(flo, "c"), 1, 100)
+    expect second.status() == 201 and second.int_at("id") == 2 and remaining(bea) == [570]
+
+    // A repeated request for a token gets a new one, which ends the first.
+    issued = List.filled_by(2, _ => with_key(admin(), "t").post("/accounts/3/token", `{}`))
+    expect issued.all(reply => reply.status() == 201)
+    tokens = issued.map(reply => reply.text_at("token"))
+    expect tokens[0] != tokens[1]
+    expect with_token("first", tokens[0]).get("/batches").status() == 401
+    expect ids_in(with_token("second", tokens[1]).get("/batches"), "id") == [2, 1]
   })
 }

@@ -1,8 +1,10 @@
 // Accounts and their tokens: who may issue one, and which ones a new token or a shut-out ends.
 import json
 import tasks
-import server/scenarios { Reply, TestClient, anonymous }
+import server/scenarios { Reply, TestClient, anonymous, run_command }
+import server/test_db
 import ../access { Role }
+import ../main
 import ./helpers {
   Turn, Write, add_account, add_blend, add_ingredient, add_version, admin, after, as_opened, hire,
   ids_in, is_let_in, is_stale, issue, old_token, old_token_update, refusal_of, set_up_breakfast,
@@ -11,6 +13,16 @@ import ./helpers {
 }
 
 with scenarios
+
+// ## ADMIN_TOKEN
+
+test "the server doesn't start without an ADMIN_TOKEN of 16 bytes" {
+  settings: List<Str> = if each(false, true) { ["ADMIN_TOKEN=123456789012345"] } else { [] }
+  test_db.run(main.main, [], autostart: false, settings: settings, () => {
+    ended = run_command("")
+    expect ended.exit_code == 2 and ended.stderr.contains("ADMIN_TOKEN")
+  })
+}
 
 // ## Issuing a token
 

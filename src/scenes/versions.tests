@@ -1,7 +1,10 @@
 // Adding and reading blends, and the versions of their recipes.
 import tasks
 import server/scenarios
-import ./helpers { add_blend, add_version, hire, set_up_breakfast, version_body, with_server }
+import ./helpers {
+  add_blend, add_ingredient, add_version, hire, set_up_breakfast, set_up_plain_assam, version_body,
+  with_server,
+}
 
 with scenarios
 
@@ -56,6 +59,22 @@ test "a flawed version is refused, and nothing of it is kept" {
     }
 
     expect bea.get("/blends/1/versions").int_at("items.size") == 1
+  })
+}
+
+test "a claim goes by how a region is spelled, and not by where it is" {
+  with_server(() => {
+    (bea, _) = set_up_plain_assam()
+    expect add_ingredient(bea, "Dimbula", "Sri  Lanka", "H-1").int_at("id") == 3
+    expect add_ingredient(bea, "Mint", "Aßling", "H-2").text_at("region") == "assling"
+    for (id, region) in [(2, "India"), (3, "Sri Lanka")] {
+      reply = add_version(bea, 1, [(id, "100")], (region, "100"))
+      expect reply.status() == 422 and reply.text_at("code") == "claim_not_met"
+    }
+
+    accepted = add_version(bea, 1, [(4, "100")], ("Assling", "100"))
+    expect accepted.status() == 201
+    expect accepted.int_at("blend_id") == 1 and accepted.int_at("number") == 2
   })
 }
 
