@@ -3,61 +3,14 @@
 and then many writes at once, and checks every reply with exact arithmetic. Does the same once the
 ingredients are stocked, and as they move. Last, shuts out an admin who is adding admins as fast as
 she can."""
-import json
-import os
 import random
-import subprocess
 import time
-import urllib.error
-import urllib.request
 from collections import Counter
 from concurrent.futures import ThreadPoolExecutor
 
-ADMIN = "an admin token for this script"
-PORTS = [int(os.environ["PORT"]), int(os.environ["PORT"]) + 1]
+from vault import ADMIN, add_account, call, every_item, hire, issue, send, serving
+
 WHOLE = 1_000_000  # A share is in millionths.
-
-
-def send(token, path, body=None):
-    request = urllib.request.Request(
-        f"http://127.0.0.1:{random.choice(PORTS)}{path}",
-        data=None if body is None else json.dumps(body).encode(),
-        headers={"authorization": f"Bearer {token}", "content-type": "application/json"},
-    )
-    try:
-        reply = urllib.request.urlopen(request, timeout=60)
-    except urllib.error.HTTPError as refusal:
-        reply = refusal
-    return reply.status, json.loads(reply.read())
-
-
-def call(token, path, body=None, status=200):
-    got, reply = send(token, path, body)
-    assert got == status, (path, got, reply)
-    return reply
-
-
-def every_item(token, path):
-    page = call(token, path)
-    items = page["items"]
-    while "next" in page:
-        page = call(token, f"{path}?after={page['next']}")
-        items += page["items"]
-    return items
-
-
-def wait_until_up(port):
-    for _ in range(300):
-        try:
-            return urllib.request.urlopen(f"http://127.0.0.1:{port}/healthz", timeout=5).close()
-        except OSError:
-            time.sleep(0.1)
-    raise AssertionError("the server didn't start")
-
-
-def hire(role):
-    account = call(ADMIN, "/accounts", {"name": role, "role": role}, 201)
-    return call(ADMIN, f"/accounts/{account['id']}/token", {}, 201)["token"]
 
 
 # Ingredient n is in bin B-n, and comes from Assam if n is odd.
@@ -88,7 +41,7 @@ def checked_weights(batch, shares, size):
 
 def run():
     rng = random.Random(1)
-    blender, floor = hire("blender"), hire("floor")
+    blender, floor = hire("Bea", "blender"), hire("Flo", "floor")
     for n in range(1, 502):
         ingredient = {"name": "茶" * 200, "region": "Assam" if n % 2 else "Uva", "bin": f"B-{n}"}
         assert call(blender, "/ingredients", ingredient, 201)["id"] == n
@@ -147,7 +100,7 @@ def run():
 
 def keep_stock():
     rng = random.Random(2)
-    blender, floor = hire("blender"), hire("floor")
+    blender, floor = hire("Bea", "blender"), hire("Flo", "floor")
     blend = call(blender, "/blends", {"name": "Stocked"}, 201)["id"]
 
     def add_lot(n, grams):
@@ -234,7 +187,7 @@ def keep_stock():
 
 def rearrange():
     rng = random.Random(3)
-    blender, floor = hire("blender"), hire("floor")
+    blender, floor = hire("Bea", "blender"), hire("Flo", "floor")
     blend = call(blender, "/blends", {"name": "Moved"}, 201)["id"]
     batches = []
 
@@ -295,8 +248,8 @@ def rearrange():
 
 
 def shut_out_a_busy_admin():
-    ann = call(ADMIN, "/accounts", {"name": "Ann", "role": "admin"}, 201)["id"]
-    tokens = {ann: call(ADMIN, f"/accounts/{ann}/token", {}, 201)["token"]}
+    ann = add_account("Ann", "admin")
+    tokens = {ann: issue(ADMIN, ann)}
 
     # Each new admin adds the next, until one is refused.
     def add_admins(token):
@@ -326,19 +279,8 @@ def shut_out_a_busy_admin():
     assert [account["id"] for account in listed if account["has_token"]] == list(range(1, ann))
 
 
-servers = []
-try:
-    for port in PORTS:
-        with open(f"{port}.log", "w") as log:
-            settings = {**os.environ, "PORT": str(port), "ADMIN_TOKEN": ADMIN}
-            servers.append(subprocess.Popen([os.environ["PROGRAM"]], env=settings, stdout=log, stderr=log))
-    for port in PORTS:
-        wait_until_up(port)
+with serving(copies=2):
     run()
     keep_stock()
     rearrange()
     shut_out_a_busy_admin()
-finally:
-    for server in servers:
-        server.terminate()
-        server.wait()

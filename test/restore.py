@@ -1,17 +1,13 @@
 #!/usr/bin/env python3
 """Backs up the built server's database and restores it, by the very commands in README.md. No
 stored token may come back, and everything else has to."""
-import contextlib
-import json
 import os
 import pathlib
 import re
 import subprocess
-import time
-import urllib.error
-import urllib.request
 
-ADMIN = "an admin token for this script"
+from vault import ADMIN, call, hire, issue, serving
+
 README = (pathlib.Path(__file__).parent.parent / "README.md").read_text()
 STEPS = re.findall(r"```sh\n(.*?)```", README.partition("\n## Backups\n")[2].partition("\n## ")[0], re.S)
 assert len(STEPS) == 2, "README.md has no commands for a backup and a restore"
@@ -37,50 +33,6 @@ def all_but_tokens():
     tables = sql("select tablename from pg_tables where schemaname = 'public'")
     rows = {name: sql(f"select to_jsonb(each) - 'token_hash' from {name} each order by 1") for name in tables}
     return rows, sql("select sequencename, last_value from pg_sequences order by 1")
-
-
-def call(token, path, body=None, status=200):
-    request = urllib.request.Request(
-        os.environ["URL"] + path,
-        data=None if body is None else json.dumps(body).encode(),
-        headers={"authorization": f"Bearer {token}", "content-type": "application/json"},
-    )
-    try:
-        reply = urllib.request.urlopen(request, timeout=60)
-    except urllib.error.HTTPError as refusal:
-        reply = refusal
-    assert reply.status == status, (path, reply.status, reply.read())
-    return json.loads(reply.read())
-
-
-def wait_until_up():
-    for _ in range(300):
-        try:
-            return urllib.request.urlopen(os.environ["URL"] + "/healthz", timeout=5).close()
-        except OSError:
-            time.sleep(0.1)
-    raise AssertionError("the server didn't start")
-
-
-@contextlib.contextmanager
-def serving():
-    with open("server.log", "a") as log:
-        settings = {**os.environ, "ADMIN_TOKEN": ADMIN}
-        server = subprocess.Popen([os.environ["PROGRAM"]], env=settings, stdout=log, stderr=log)
-    try:
-        wait_until_up()
-        yield
-    finally:
-        server.terminate()
-        server.wait()
-
-
-def issue(by, account):
-    return call(by, f"/accounts/{account}/token", {}, 201)["token"]
-
-
-def hire(name, role):
-    return issue(ADMIN, call(ADMIN, "/accounts", {"name": name, "role": role}, 201)["id"])
 
 
 with serving():
