@@ -1,8 +1,7 @@
 #!/usr/bin/env python3
-"""Runs two copies of the built server on one database. Sends them the largest recipe and batch,
-and then many writes at once, and checks every reply with exact arithmetic. Does the same once the
-ingredients are stocked, and as they move. Last, shuts out an admin who is adding admins as fast as
-she can."""
+"""Runs two copies of the built server on one database, through four scenes of the largest inputs
+and many writes at once. Every reply is checked with exact arithmetic. The scenes share that
+database, so their order matters, as the end of this file explains."""
 import random
 import time
 from collections import Counter
@@ -13,7 +12,13 @@ from vault import ADMIN, add_account, call, every_item, hire, issue, send, servi
 WHOLE = 1_000_000  # A share is in millionths.
 
 
-# Ingredient n is in bin B-n, and comes from Assam if n is odd.
+def add_ingredients(blender):
+    """Adds one more than a recipe can have. Ingredient n is in bin B-n, and from Assam if n is odd."""
+    for n in range(1, 502):
+        ingredient = {"name": "茶" * 200, "region": "Assam" if n % 2 else "Uva", "bin": f"B-{n}"}
+        assert call(blender, "/ingredients", ingredient, 201)["id"] == n
+
+
 def from_assam(amounts):
     return sum(amount for n, amount in amounts.items() if n % 2)
 
@@ -31,6 +36,7 @@ def version_body(shares):
     }
 
 
+# The batch has to be from before any move, when ingredient n was in bin B-n.
 def checked_weights(batch, shares, size):
     weights = {int(step["bin"][2:]): step["grams"] for step in batch["steps"]}
     assert weights.keys() == shares.keys() and sum(weights.values()) == size
@@ -39,12 +45,9 @@ def checked_weights(batch, shares, size):
     return weights
 
 
-def run():
+def weigh_and_trace(blender, floor):
+    """Weighs the largest recipe and batch, and then many batches while versions are added."""
     rng = random.Random(1)
-    blender, floor = hire("Bea", "blender"), hire("Flo", "floor")
-    for n in range(1, 502):
-        ingredient = {"name": "茶" * 200, "region": "Assam" if n % 2 else "Uva", "bin": f"B-{n}"}
-        assert call(blender, "/ingredients", ingredient, 201)["id"] == n
     blend = call(blender, "/blends", {"name": "Everything"}, 201)["id"]
     path = f"/blends/{blend}/versions"
     recipes, batches = {}, {}
@@ -98,9 +101,9 @@ def run():
         assert found == expected
 
 
-def keep_stock():
+def keep_stock(blender, floor):
+    """Draws the largest batch from 1,500 lots, and then has many writes compete for a few lots."""
     rng = random.Random(2)
-    blender, floor = hire("Bea", "blender"), hire("Flo", "floor")
     blend = call(blender, "/blends", {"name": "Stocked"}, 201)["id"]
 
     def add_lot(n, grams):
@@ -185,15 +188,16 @@ def keep_stock():
                 assert lost == sum(grams for each, grams in written_off if each == id)
 
 
-def rearrange():
+def rearrange(blender, floor):
+    """Moves every ingredient of the largest batch, and then has moves race each other and batches."""
     rng = random.Random(3)
-    blender, floor = hire("Bea", "blender"), hire("Flo", "floor")
     blend = call(blender, "/blends", {"name": "Moved"}, 201)["id"]
+
+    # A step never names its ingredient, so each batch is kept with what its bins held at its start.
     batches = []
 
     def start_batch(size):
-        batches.append(call(floor, "/batches", {"blend_id": blend, "grams": size}, 201))
-        return batches[-1]
+        return call(floor, "/batches", {"blend_id": blend, "grams": size}, 201)
 
     def move(n, bin):
         status, reply = send(blender, f"/ingredients/{n}/move", {"bin": bin})
@@ -203,17 +207,20 @@ def rearrange():
     # Every ingredient of the largest batch moves to a bin with the longest code, in reverse order.
     shares = random_shares(rng, 500)
     call(blender, f"/blends/{blend}/versions", version_body(shares), 201)
-    for n in [1, 2, 3]:
+    for n in [1, 2, 3]:  # keep_stock ran these short.
         call(blender, f"/ingredients/{n}/lots", {"code": "More", "grams": 1_000_000_000}, 201)
-    weights = checked_weights(start_batch(1_000_000_000), shares, 1_000_000_000)
+    before = start_batch(1_000_000_000)
+    batches.append((before, {f"B-{n}": n for n in shares}))
+    weights = checked_weights(before, shares, 1_000_000_000)
+    long_bins = {f"{501 - n:020}": n for n in shares}
     lots = every_item(blender, "/ingredients/1/lots")
     began = time.time()
-    assert all(move(n, f"{501 - n:020}") for n in shares)
+    assert all(move(n, bin) for bin, n in long_bins.items())
     print(f"500 moves: {time.time() - began:.2f} s")
     assert every_item(blender, "/ingredients/1/lots") == lots
-    assert start_batch(1_000_000_000)["steps"] == [
-        {"bin": f"{501 - n:020}", "grams": weights[n]} for n in reversed(shares)
-    ]
+    after = start_batch(1_000_000_000)
+    batches.append((after, long_bins))
+    assert after["steps"] == [{"bin": bin, "grams": weights[n]} for bin, n in sorted(long_bins.items())]
 
     # Sixteen ingredients race for each free bin.
     with ThreadPoolExecutor(16) as pool:
@@ -227,27 +234,28 @@ def rearrange():
         if turn % 2:
             move(rng.randrange(1, 4), f"C-{rng.randrange(5)}")
         else:
-            steps = start_batch(100)["steps"]
+            batch = start_batch(100)
+            steps = batch["steps"]
             assert sorted(step["grams"] for step in steps) == [20, 30, 50]
             assert [step["bin"] for step in steps] == sorted({step["bin"] for step in steps})
+
+            # Moves race this batch, so only the three different weights tell which tea was where.
+            tea_weighing = {20: 1, 30: 2, 50: 3}
+            batches.append((batch, {step["bin"]: tea_weighing[step["grams"]] for step in steps}))
 
     with ThreadPoolExecutor(16) as pool:
         list(pool.map(act, range(600)))
     bin_of = {each["id"]: each["bin"] for each in every_item(blender, "/ingredients")}
     assert len(set(bin_of.values())) == 501
 
-    def tea_of(batch, step):
-        if batch["grams"] == 100:
-            return {20: 1, 30: 2, 50: 3}[step["grams"]]
-        return int(step["bin"][2:]) if step["bin"].startswith("B-") else 501 - int(step["bin"])
-
-    for batch in batches:
-        left = [step["bin"] for step in batch["steps"] if bin_of[tea_of(batch, step)] != step["bin"]]
+    for batch, tea_in in batches:
+        left = [step["bin"] for step in batch["steps"] if bin_of[tea_in[step["bin"]]] != step["bin"]]
         warnings = [{"bin": bin, "code": "moved"} for bin in left]
         assert call(floor, f"/batches/{batch['id']}") == {**batch, "warnings": warnings}
 
 
 def shut_out_a_busy_admin():
+    """Shuts out an admin who is adding admins as fast as she can."""
     ann = add_account("Ann", "admin")
     tokens = {ann: issue(ADMIN, ann)}
 
@@ -280,7 +288,9 @@ def shut_out_a_busy_admin():
 
 
 with serving(copies=2):
-    run()
-    keep_stock()
-    rearrange()
-    shut_out_a_busy_admin()
+    bea, flo = hire("Bea", "blender"), hire("Flo", "floor")
+    add_ingredients(bea)  # The first three scenes all use these.
+    weigh_and_trace(bea, flo)  # This needs them to have no lots, and no earlier batches.
+    keep_stock(bea, flo)  # This needs them to have no lots yet, and leaves 500 of them stocked.
+    rearrange(bea, flo)  # This takes them out of the bins that the two above expect.
+    shut_out_a_busy_admin()  # This checks that Bea and Flo keep their tokens.
