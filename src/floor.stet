@@ -53,33 +53,38 @@ pub fn save_weights(staff: FloorStaff, edit tx: Tx, batch_id: Int, weights: [Wei
 
 // ## Steps
 
+// `bin` is where the ingredient was when the batch started (see from_bin in database.stet).
+data StepRow is Row { ingredient_id: Int, grams: Int, bin: Text, current_bin: Text }
+
+fn step_rows(staff: FloorStaff, batch_id: Int) -> sql.Rows<StepRow> {
+  """
+    select ingredient_id, grams, coalesce(from_bin, first_bin, ingredient.bin) as bin,
+      ingredient.bin as current_bin
+    from {own_weights(staff).readable()} join {Ingredients.rows()} on ingredient.id = ingredient_id
+    where batch_id = {batch_id}
+    """
+}
+
+// Steps are in order of bin, so their order says nothing of the recipe.
+const step_order: Sql = `bin collate "C"`
+
 // A bin is tested as it's read, so a statement that put a name there would fail.
 pub data Step is Json, Row { bin: BinCode, grams: Int }
 
-// A step's bin, as it was when its batch started (see from_bin in database.stet).
-const step_bin: Sql = `coalesce(from_bin, first_bin, ingredient.bin) collate "C"`
-
-// These are in order of bin, so their order says nothing of the recipe.
 pub fn steps(staff: FloorStaff, edit tx: Tx, batch_id: Int) -> List<Step> {
-  tx.all<Step>("""
-    select {step_bin} as bin, grams
-    from {own_weights(staff).readable()} join {Ingredients.rows()} on ingredient.id = ingredient_id
-    where batch_id = {batch_id} order by 1
-    """)
+  tx.all<Step>("select bin, grams from {step_rows(staff, batch_id)} step order by {step_order}")
 }
 
 // What has become of a step's tea. It doesn't say where the tea is now, or which lot is held.
 pub data StepState is Row { bin: BinCode, is_held: Bool, has_moved: Bool }
 
-// These are in the order of the steps.
 pub fn step_states(staff: FloorStaff, edit tx: Tx, batch_id: Int) -> List<StepState> {
   tx.all<StepState>("""
-    select {step_bin} as bin, {step_bin} <> ingredient.bin as has_moved,
-      ingredient.id in (
+    select bin, bin <> current_bin as has_moved,
+      step.ingredient_id in (
         select lot.ingredient_id from {own_draws(staff).readable()} join {Lots.rows()} on lot.id = lot_id
         where draw.batch_id = {batch_id} and lot.held) as is_held
-    from {own_weights(staff).readable()} join {Ingredients.rows()} on ingredient.id = ingredient_id
-    where batch_id = {batch_id} order by 1
+    from {step_rows(staff, batch_id)} step order by {step_order}
     """)
 }
 
@@ -95,7 +100,7 @@ pub fn needs(_: FloorStaff, edit tx: Tx, weights: [Weight]) -> List<Need> {
     select id, bin from {Ingredients.rows()}
     where id = any({grams.keys()})
       and exists (select 1 from {Lots.rows()} where lot.ingredient_id = ingredient.id)
-    order by bin collate "C"
+    order by {step_order}
     """)
   if stocked.is_empty() { return [] }
 
