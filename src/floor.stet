@@ -124,7 +124,7 @@ pub fn save_draws(staff: FloorStaff, edit tx: Tx, batch_id: Int, draws: [Draw]) 
 
   if draws.is_empty() { return }
   _ = tx.insert_all(own_draws(staff).writable().under_parent(batch_id), draws)
-  move_stock(staff, edit tx, batch_id, sign: -1)
+  apply_draws(staff, edit tx, batch_id, :out_of_lots)
 }
 
 // Cancels one of the caller's batches, and returns its draws to their lots. This does nothing if
@@ -134,15 +134,21 @@ pub fn cancel(staff: FloorStaff, edit tx: Tx, batch_id: Int) {
     update {own_batches(staff)} set canceled = true where id = {batch_id} and not canceled
     returning id
     """)
-  if canceled is not none { move_stock(staff, edit tx, batch_id, sign: 1) }
+  if canceled is not none { apply_draws(staff, edit tx, batch_id, :back_to_lots) }
 }
 
-// Stock moves by the saved draws, so a lot gets back exactly what it gave.
-fn move_stock(staff: FloorStaff, edit tx: Tx, batch_id: Int, sign: Int) {
+table Direction | sign: Int {
+  out_of_lots   | -1
+  back_to_lots  | 1
+}
+
+// Changes each lot's remaining grams by the batch's saved draw, so a lot gets back exactly what it
+// gave.
+fn apply_draws(staff: FloorStaff, edit tx: Tx, batch_id: Int, direction: Direction) {
   draws = own_draws(staff).readable()
   tx.execute("""
     update {Lots.rows()}
-    set remaining_grams = remaining_grams + {sign} * (
+    set remaining_grams = remaining_grams + {direction.sign} * (
       select draw.grams from {draws} where draw.batch_id = {batch_id} and draw.lot_id = lot.id)
     where id in (select draw.lot_id from {draws} where draw.batch_id = {batch_id})
     """)
