@@ -64,12 +64,14 @@ fn refuse_first_admin(id: Int) {
 }
 
 // Who a token comes from.
-data Origin is Row { from_admins: List<Int> = [], from_every_admin: Bool = false }
+data TokenOrigin is Row { from_admins: List<Int> = [], from_every_admin: Bool = false }
 
-spec fn Origin.has(self, admin_id: Int) -> Bool { @from_every_admin or @from_admins.has(admin_id) }
+spec fn TokenOrigin.has(self, admin_id: Int) -> Bool {
+  @from_every_admin or @from_admins.has(admin_id)
+}
 
 // Returns the origin of a token that's issued with a token of this origin.
-fn Origin.passed_on_by(self, issuer_id: Int) -> Origin {
+fn TokenOrigin.passed_on_by(self, issuer_id: Int) -> TokenOrigin {
   claim every id: Int { result.has(id) == (id == issuer_id or @has(id)) }
 
   var next = self
@@ -77,13 +79,13 @@ fn Origin.passed_on_by(self, issuer_id: Int) -> Origin {
   next
 }
 
-fn origin_of_caller(admin: Admin, edit tx: Tx) -> Origin {
+fn origin_of_caller(admin: Admin, edit tx: Tx) -> TokenOrigin {
   caller = admin.bearer()
-  hash = caller.token_hash else return Origin {}  // Nobody issued ADMIN_TOKEN.
-  recorded = tx.one<Origin>(
+  hash = caller.token_hash else return TokenOrigin {}  // Nobody issued ADMIN_TOKEN.
+  recorded = tx.one<TokenOrigin>(
     "select * from {access.accounts(admin)} where id = {caller.account_id} and origin_of = {hash}"
   )
-  recorded else Origin { from_every_admin: true }
+  recorded else TokenOrigin { from_every_admin: true }
 }
 
 // The account's last token stops working. `must_change` fails with 404 if no row matches.

@@ -56,13 +56,14 @@ fn add_version(blender: Blender, edit tx: Tx, blend_id: Int, new: NewVersion) ->
   Created(stored.version)
 }
 
-data Origin is Row { id: Int, region: Text }
+data IngredientRegion is Row { id: Int, region: Text }
 
 fn with_regions(blender: Blender, edit tx: Tx, lines: [NewLine]) -> List<Line> {
   ids = lines.map(line => line.ingredient_id)
-  origins =
-    tx.all<Origin>("select id, region from {access.ingredients(blender)} where id = any({ids})")
-  regions = Map.of(origins, origin => (origin.id, origin.region))
+  found = tx.all<IngredientRegion>(
+    "select id, region from {access.ingredients(blender)} where id = any({ids})"
+  )
+  regions = Map.of(found, each => (each.id, each.region))
   lines.map(line => {
     region = regions.get(line.ingredient_id) else fail error.new(
       422,
