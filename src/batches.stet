@@ -13,7 +13,7 @@ import server/row_ids
 import server/verbs { Verbs }
 import ./access { FloorStaff, NumberedRecipe, Step }
 import ./names { BinCode }
-import ./recipe { BatchGrams, Recipe, TooSmall, Weight }
+import ./recipe { Grams, Recipe, TooSmall, Weight }
 import ./stock { Draw, Need, Short }
 
 pub fn add_routes(edit router: http.Router<access.Bearer>) {
@@ -23,7 +23,7 @@ pub fn add_routes(edit router: http.Router<access.Bearer>) {
   router.change("POST /batches/:id/cancel", cancel_batch)
 }
 
-data NewBatch is Json { blend_id: Int, grams: BatchGrams }
+data NewBatch is Json { blend_id: Int, grams: Grams }
 
 data Batch is Json, Row {
   id: Int,
@@ -74,7 +74,7 @@ fn start_batch(staff: FloorStaff, edit tx: Tx, new: NewBatch) -> Created<Workshe
 // All that a batch takes from its recipe.
 data Plan { version_number: Int, weights: List<Weight> }
 
-fn plan_batch(newest: NumberedRecipe?, size: BatchGrams) -> Plan uses nothing {
+fn plan_batch(newest: NumberedRecipe?, size: Grams) -> Plan uses nothing {
   claim succeeds == (newest is some(version) and version.recipe.weigh(size) returns _)
   claim if succeeds and newest is some(version) {
     result.version_number == version.number and result.weights == version.recipe.weigh(size)

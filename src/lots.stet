@@ -11,7 +11,7 @@ import server/verbs { Verbs }
 import ./access { Blender, Lots }
 import ./ingredients { Ingredient }
 import ./names { Name }
-import ./recipe { BatchGrams }
+import ./recipe { Grams }
 import ./standing
 
 pub fn add_routes(edit router: http.Router<access.Bearer>) {
@@ -21,7 +21,7 @@ pub fn add_routes(edit router: http.Router<access.Bearer>) {
   router.change("POST /lots/:id/write-off", write_off)
 }
 
-data NewLot is Json { code: Name, grams: BatchGrams }
+data NewLot is Json { code: Name, grams: Grams }
 
 data Lot is Json, Row {
   id: Id<Lots>,
@@ -60,7 +60,7 @@ fn hold_stands(blender: Blender, edit tx: Tx, id: Int, hold: Hold) -> Bool {
   error.found(tx.find<Lot>(access.lots(blender), id)).held == hold.held
 }
 
-data WriteOff is Json { grams: BatchGrams }
+data WriteOff is Json { grams: Grams }
 
 fn write_off(blender: Blender, edit tx: Tx, id: Int, lost: WriteOff) -> Lot {
   lots = access.lots(blender)

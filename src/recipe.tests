@@ -34,7 +34,7 @@ test "a recipe has up to 500 ingredients" {
 
 // ## Weighing
 
-fn grams_of(shares: [(Str, Percent)], origin_claim: OriginClaim?, size: BatchGrams) -> List<Int> {
+fn grams_of(shares: [(Str, Percent)], origin_claim: OriginClaim?, size: Grams) -> List<Int> {
   Recipe(lines_of(shares), origin_claim).weigh(size).map(weight => weight.grams)
 }
 
@@ -79,7 +79,7 @@ type Cut = Int where 1 <= it <= 999_999
 // The library's split is the largest remainder method, and knows nothing of claims.
 test "weights match the library's split unless that breaks the claim" (
   cuts: [Cut; 5],
-  size: BatchGrams,
+  size: Grams,
 ) {
   var edges = [0] + cuts.sorted().map(cut => Int(cut)) + [1_000_000]
   edges.dedup()

@@ -3,12 +3,12 @@ part of batches
 
 type Outcome = planned(Plan) | refused(error.Error)
 
-fn outcome_of(secret: Recipe, number: Int, size: BatchGrams) -> Outcome {
+fn outcome_of(secret: Recipe, number: Int, size: Grams) -> Outcome {
   newest = NumberedRecipe { number, recipe: secret }
   :planned(plan_batch(newest, size) catch refusal { return :refused(refusal) })
 }
 
-fn weights_of(secret: Recipe, size: BatchGrams) -> List<Weight>? {
+fn weights_of(secret: Recipe, size: Grams) -> List<Weight>? {
   secret.weigh(size) catch _ { return none }
 }
 
@@ -27,7 +27,7 @@ pub fn only_the_grams_show(
   first: Recipe,
   second: Recipe,
   number: Int,
-  size: BatchGrams,
+  size: Grams,
 ) -> ProofOnly<Bool> fails nothing {
   claim result
 

@@ -1,10 +1,10 @@
 // Chooses the lots that a batch draws on. It's never given a lot's code.
 import sql { Row }
 import ./names { BinCode }
-import ./recipe { BatchGrams }
+import ./recipe { Grams }
 
 // A lot that isn't held, and isn't empty.
-pub data OpenLot is Row { id: Int, remaining_grams: BatchGrams }
+pub data OpenLot is Row { id: Int, remaining_grams: Grams }
 
 // A batch's weight of one stocked ingredient, with that ingredient's open lots, oldest first.
 pub data Need { bin: BinCode, grams: Int, lots: List<OpenLot> }

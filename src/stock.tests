@@ -1,11 +1,11 @@
 // The lots get the ids 1, 2, 3 and so on.
-fn need(bin: BinCode, grams: Int, remaining: [BatchGrams]) -> Need {
+fn need(bin: BinCode, grams: Int, remaining: [Grams]) -> Need {
   lots =
     List.filled_by(remaining.size, at => OpenLot { id: at + 1, remaining_grams: remaining[at] })
   Need { bin, grams, lots }
 }
 
-fn drawn(grams: Int, remaining: [BatchGrams]) -> List<(Int, Int)> {
+fn drawn(grams: Int, remaining: [Grams]) -> List<(Int, Int)> {
   draws_for([need("A-1", grams, remaining)])[0].map(draw => (draw.lot_id, draw.grams))
 }
 

@@ -1,7 +1,8 @@
 // Turns a recipe into whole grams for one batch.
 part of recipe
 
-pub type BatchGrams = Int where 1 <= it <= 1_000_000_000
+// The size of a batch, a lot or a write-off, which is at most 1,000 tonnes.
+pub type Grams = Int where 1 <= it <= 1_000_000_000
 
 pub data Weight is Row { ingredient_id: Int, grams: Int }
 
@@ -9,7 +10,7 @@ pub data Weight is Row { ingredient_id: Int, grams: Int }
 pub data TooSmall {}
 
 // Returns a weight for each line of the recipe, in the same order.
-pub fn Recipe.weigh(self, size: BatchGrams) -> List<Weight> {
+pub fn Recipe.weigh(self, size: Grams) -> List<Weight> {
   claim if succeeds {
     result.size == @lines.size and result.sum(weight => weight.grams) == size
   }
@@ -66,19 +67,21 @@ spec fn grams_from(region: Str, lines: [Line], weights: [Weight]) -> Int {
 
 // An amount in millionths of a gram. A batch's size times a Percent's units is exactly that.
 type Micrograms = Int where 0 <= it <= 1_000_000_000_000_000
-type Grams = Int where 0 <= it <= 1_000_000_000
+
+// A portion may be rounded down to nothing.
+type PortionGrams = Int where 0 <= it <= 1_000_000_000
 
 // One line's part of a batch. It `is_claimed` if it counts toward the origin claim.
-data Portion { ingredient_id: Int, is_claimed: Bool, exact: Micrograms, grams: Grams }
+data Portion { ingredient_id: Int, is_claimed: Bool, exact: Micrograms, grams: PortionGrams }
 
 fn Portion.shortfall(self) -> Int { @exact - @grams * whole }
 
 // The least that has to come from the claimed region.
-fn Recipe.promised(self, size: BatchGrams) -> Micrograms {
+fn Recipe.promised(self, size: Grams) -> Micrograms {
   if @origin_claim is some(promise) { size * promise.min_percent.units } else { 0 }
 }
 
-fn Recipe.rounded_down(self, size: BatchGrams) -> List<Portion> {
+fn Recipe.rounded_down(self, size: Grams) -> List<Portion> {
   claim result.size == @lines.size
   claim every i in 0..result.size {
     result[i].ingredient_id == @lines[i].ingredient_id
@@ -119,7 +122,7 @@ fn is_claimed(line: Line, origin_claim: OriginClaim?) -> Bool {
 // The grams that are left go one at a time to the portion that is furthest short, but only to the
 // claimed region's until it has what was promised. Rounding therefore never breaks a claim: while
 // the region has too little, one of its portions is still short, and a gram is still left for it.
-fn share_leftovers(edit portions: List<Portion>, size: BatchGrams, promised: Micrograms) {
+fn share_leftovers(edit portions: List<Portion>, size: Grams, promised: Micrograms) {
   proved require portions.size <= max_lines
   proved require every portion in portions { 0 <= portion.shortfall() < whole }
   proved require exact_total(portions) == size * whole and exact_claimed(portions) >= promised

@@ -73,7 +73,7 @@ data Round {
   is_sent_backward: Bool,
   promise: Promise,
   small_sizes: [SmallGrams; 2],
-  any_size: recipe.BatchGrams,
+  any_size: recipe.Grams,
 }
 
 fn Round.shares(self) -> List<Share> {
