@@ -15,7 +15,7 @@ import ./blends
 import ./database
 import ./ingredients
 import ./lots
-import ./usage
+import ./traces
 import ./versions
 
 // Starting a batch is the only time that a recipe is read for floor staff, and it's read once.
@@ -34,7 +34,7 @@ fn add_routes(edit router: http.Router<access.Bearer>) {
   blends.add_routes(edit router)
   versions.add_routes(edit router)
   batches.add_routes(edit router)
-  usage.add_routes(edit router)
+  traces.add_routes(edit router)
   router.health("/healthz", () => true)
 }
 

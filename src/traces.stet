@@ -1,4 +1,5 @@
-// Tells a blender which batches used an ingredient or a lot, and which lots a batch drew on.
+// A trace tells a blender which batches used an ingredient or a lot. They can also ask the reverse,
+// which is what lots a batch drew on.
 import error
 import format
 import json { Json }
@@ -16,7 +17,7 @@ pub fn add_routes(edit router: http.Router<access.Bearer>) {
   router.query("GET /batches/:id/lots", list_draws)
 }
 
-data Use is Json, Row {
+data TracedBatch is Json, Row {
   batch_id: Int,
   blend_id: Int,
   blend_name: Text,
@@ -30,31 +31,31 @@ data Use is Json, Row {
 
 // The totals cover every page. A canceled batch is counted, but its grams aren't.
 data Totals is Json, Row { batch_count: Int, total_grams: Int }
-data Usage is Json { totals: format.Flat<Totals>, page: format.Flat<Page<Use>> }
+data Trace is Json { totals: format.Flat<Totals>, page: format.Flat<Page<TracedBatch>> }
 
 // How much one batch took of what's being traced.
 data Amount is Row { batch_id: Int, grams: Int }
 
-fn trace_ingredient(blender: Blender, edit tx: Tx, id: Int, paging: owned.Wanted<1000>) -> Usage {
+fn trace_ingredient(blender: Blender, edit tx: Tx, id: Int, paging: owned.Wanted<1000>) -> Trace {
   _ = error.found(tx.one<Int>("select id from {access.ingredients(blender)} where id = {id}"))
   amounts: sql.Rows<Amount> =
     "select batch_id, grams from {access.all_weights(blender)} where ingredient_id = {id}"
-  usage_of(blender, edit tx, amounts, paging.page())
+  trace_of(blender, edit tx, amounts, paging.page())
 }
 
-fn trace_lot(blender: Blender, edit tx: Tx, id: Int, paging: owned.Wanted<1000>) -> Usage {
+fn trace_lot(blender: Blender, edit tx: Tx, id: Int, paging: owned.Wanted<1000>) -> Trace {
   _ = error.found(tx.one<Int>("select id from {access.lots(blender)} where id = {id}"))
   amounts: sql.Rows<Amount> =
     "select batch_id, grams from {access.all_draws(blender)} where lot_id = {id}"
-  usage_of(blender, edit tx, amounts, paging.page())
+  trace_of(blender, edit tx, amounts, paging.page())
 }
 
-fn usage_of(
+fn trace_of(
   blender: Blender,
   edit tx: Tx,
   amounts: sql.Rows<Amount>,
   page: db.PageRequest,
-) -> Usage {
+) -> Trace {
   batches = access.all_batches(blender)
 
   // Only the canceled batches are joined, since they're few and have an index.
@@ -63,14 +64,17 @@ fn usage_of(
       coalesce(sum(amount.grams) filter (where batch.id is null), 0)::bigint as total_grams
     from {amounts} amount left join {batches} on batch.id = batch_id and canceled
     """))
-  each_use: sql.Rows<Use> = """
+  traced: sql.Rows<TracedBatch> = """
     select batch_id, blend_id, blend.name as blend_name, version_number,
       batch.grams as batch_grams, amount.grams, started_by, started_at, canceled
     from {amounts} amount
       join {batches} on batch.id = batch_id
       join {access.blends(blender)} on blend.id = blend_id
     """
-  Usage { totals: format.Flat(totals), page: format.Flat(tx.page<Use>(each_use, "batch_id", page)) }
+  Trace {
+    totals: format.Flat(totals),
+    page: format.Flat(tx.page<TracedBatch>(traced, "batch_id", page)),
+  }
 }
 
 data DrawnLot is Json, Row { lot_id: Int, ingredient_id: Int, code: Text, grams: Int }
