@@ -118,13 +118,16 @@ pub Migrations is db.Schema {
               where weight.batch_id = batch.id and ingredient.region = version.claim_region)))
         """,
     ),
+
+    // batch_is_final is dropped below, where batch_is_final_but_for_a_cancel takes over.
     db_rules.on_update("batch_is_final", "batch", "false"),
     db_rules.on_delete("batch_is_kept", "batch", "false"),
     db_rules.on_update("weight_is_final", "weight", "false"),
     db_rules.on_delete("weight_is_kept", "weight", "false"),
 
-    // A version is shown with its ingredients' names, and a batch with their bins. So with
-    // origin_is_final, these fix the whole row.
+    // A version is shown with its ingredients' names, so an ingredient and its name have to stay.
+    // ingredient_is_final also fixed the bin. It's dropped below, where
+    // ingredient_is_final_but_for_a_move takes over and lets the bin change.
     db_rules.on_update(
       "ingredient_is_final",
       "ingredient",
@@ -179,8 +182,8 @@ pub Migrations is db.Schema {
         """,
     ),
 
-    // These describe the token whose hash is origin_of, and only count while that's the account's
-    // token. So a token from an older build has no origin, even if that build is still serving.
+    // These describe the token whose hash is origin_of. accounts.origin_is_known says when they
+    // count.
     db.step(
       "add_token_origin",
       """
