@@ -23,6 +23,8 @@ pub fn add_routes(edit router: http.Router<access.Bearer>) {
   standing.change(edit router, "POST /accounts/:id/shut-out", shut_out, shut_out_stands)
 }
 
+// ## Adding and listing accounts
+
 data NewAccount is Json { name: Name, role: Role }
 data Added is Json, Row { id: Int }
 
@@ -44,26 +46,22 @@ data Account is Json, Row {
 fn list_accounts(admin: Admin, paging: owned.Wanted<100>) -> Page<Account> {
   listed: sql.Rows<Account> = """
     select id, name, role, (token_hash is not null or id = {access.admin_id}) as has_token,
-      case when origin_of = token_hash then issued_by end as token_issued_by
+      case when {origin_is_known} then issued_by end as token_issued_by
     from {access.accounts(admin)}
     """
   db.page<Account>(listed, "id", paging.page())
 }
 
-// Ending a token can't be undone, so a body that asks for anything more is refused.
-type NoOptions = http.TextBody where has_no_options(it.text)
+// ## Who a token comes from
 
-fn has_no_options(body: Str) -> Bool {
-  body.is_empty() or json.try_decode<Map<Text, Bool>>(body) is some(options) and options.is_empty()
-}
+// An account's issued_by, from_admins and from_every_admin describe the token whose hash is
+// origin_of, so they only count while that's still the account's token. Ending a token leaves them
+// behind, and a build from before there were origins puts a new token beside them. So never read
+// them without this condition.
+//
+// Any admin may have seen a token whose origin isn't known, so it counts as coming from every one.
+const origin_is_known: Sql = "origin_of = token_hash"
 
-fn refuse_first_admin(id: Int) {
-  if id == access.admin_id {
-    fail error.conflict("change ADMIN_TOKEN to replace this token", code: "token_is_a_setting")
-  }
-}
-
-// Who a token comes from.
 data TokenOrigin is Row { from_admins: List<Int> = [], from_every_admin: Bool = false }
 
 spec fn TokenOrigin.has(self, admin_id: Int) -> Bool {
@@ -82,10 +80,26 @@ fn TokenOrigin.passed_on_by(self, issuer_id: Int) -> TokenOrigin {
 fn origin_of_caller(admin: Admin, edit tx: Tx) -> TokenOrigin {
   caller = admin.bearer()
   hash = caller.token_hash else return TokenOrigin {}  // Nobody issued ADMIN_TOKEN.
-  recorded = tx.one<TokenOrigin>(
-    "select * from {access.accounts(admin)} where id = {caller.account_id} and origin_of = {hash}"
-  )
+  recorded = tx.one<TokenOrigin>("""
+    select * from {access.accounts(admin)}
+    where id = {caller.account_id} and token_hash = {hash} and {origin_is_known}
+    """)
   recorded else TokenOrigin { from_every_admin: true }
+}
+
+// ## Issuing and ending tokens
+
+// Ending a token can't be undone, so a body that asks for anything more is refused.
+type NoOptions = http.TextBody where has_no_options(it.text)
+
+fn has_no_options(body: Str) -> Bool {
+  body.is_empty() or json.try_decode<Map<Text, Bool>>(body) is some(options) and options.is_empty()
+}
+
+fn refuse_first_admin(id: Int) {
+  if id == access.admin_id {
+    fail error.conflict("change ADMIN_TOKEN to replace this token", code: "token_is_a_setting")
+  }
 }
 
 // The account's last token stops working. `must_change` fails with 404 if no row matches.
@@ -125,9 +139,12 @@ fn tokens_to_end(
 ) -> sql.Writable<access.Accounts, sql.Everyone> {
   accounts = access.accounts(admin)
   role = error.found(tx.one<Role>("select role from {accounts} where id = {id}"))
+
+  // The `else` is for a token that counts as coming from every admin. That means this account just
+  // if it's an admin, so shutting out a blender or a floor worker ends no token but their own.
   accounts.where("""
     token_hash is not null and (id = {id} or case
-      when origin_of = token_hash and not from_every_admin then {id} = any(from_admins)
+      when {origin_is_known} and not from_every_admin then {id} = any(from_admins)
       else {role == :admin} end)
     """)
 }
