@@ -9,6 +9,7 @@ import server/owned
 import server/row
 import server/verbs { Verbs }
 import ./access { Admin, Role }
+import ./empty_bodies { EmptyObjectOrNoBody }
 import ./names { Name }
 import ./standing
 
@@ -89,13 +90,6 @@ fn origin_of_caller(admin: Admin, edit tx: Tx) -> TokenOrigin {
 
 // ## Issuing and ending tokens
 
-// Ending a token can't be undone, so a body that asks for anything more is refused.
-type NoOptions = http.TextBody where has_no_options(it.text)
-
-fn has_no_options(body: Str) -> Bool {
-  body.is_empty() or json.try_decode<Map<Text, Bool>>(body) is some(options) and options.is_empty()
-}
-
 fn refuse_first_admin(id: Int) {
   if id == access.admin_id {
     fail error.conflict("change ADMIN_TOKEN to replace this token", code: "token_is_a_setting")
@@ -103,7 +97,7 @@ fn refuse_first_admin(id: Int) {
 }
 
 // The account's last token stops working. `must_change` fails with 404 if no row matches.
-fn replace_token(admin: Admin, edit tx: Tx, id: Int, _: NoOptions) -> http.Response {
+fn replace_token(admin: Admin, edit tx: Tx, id: Int, _: EmptyObjectOrNoBody) -> http.Response {
   refuse_first_admin(id)
   issuer_id = admin.bearer().account_id
   origin = origin_of_caller(admin, edit tx).passed_on_by(issuer_id)
@@ -119,14 +113,14 @@ fn replace_token(admin: Admin, edit tx: Tx, id: Int, _: NoOptions) -> http.Respo
 
 data ShutOut is Json { ended: List<Int> }
 
-fn shut_out(admin: Admin, edit tx: Tx, id: Int, _: NoOptions) -> ShutOut {
+fn shut_out(admin: Admin, edit tx: Tx, id: Int, _: EmptyObjectOrNoBody) -> ShutOut {
   refuse_first_admin(id)
   to_end = tokens_to_end(admin, edit tx, id)
   ended = tx.execute_all<Int>("update {to_end} set token_hash = null returning id")
   ShutOut { ended: ended.sorted() }
 }
 
-fn shut_out_stands(admin: Admin, edit tx: Tx, id: Int, _: NoOptions) -> Bool {
+fn shut_out_stands(admin: Admin, edit tx: Tx, id: Int, _: EmptyObjectOrNoBody) -> Bool {
   to_end = tokens_to_end(admin, edit tx, id)
   tx.one<Int>("select id from {to_end} limit 1") is none
 }

@@ -12,6 +12,7 @@ import server/row
 import server/row_ids
 import server/verbs { Verbs }
 import ./access { FloorStaff, NumberedRecipe, Step }
+import ./empty_bodies { EmptyObject }
 import ./names { BinCode }
 import ./recipe { Grams, Recipe, TooSmall, Weight }
 import ./stock { Draw, Need, Short }
@@ -164,10 +165,7 @@ fn find_worksheet(staff: FloorStaff, edit tx: Tx, id: Int) -> Worksheet {
   worksheet(staff, edit tx, batch)
 }
 
-// A cancel can't be undone, so a body that asks for anything else is refused.
-data Cancel is Json {}
-
-fn cancel_batch(staff: FloorStaff, edit tx: Tx, id: Int, _: Cancel) -> Worksheet {
+fn cancel_batch(staff: FloorStaff, edit tx: Tx, id: Int, _: EmptyObject) -> Worksheet {
   access.cancel(staff, edit tx, id)
   find_worksheet(staff, edit tx, id)
 }
