@@ -19,7 +19,6 @@
 
 ## Other rules
 ### Accounts
-- No role includes another. An admin can't read a recipe, though they can issue a blender's token, and a blender can't start a batch.
 - A token comes from the admin who issued it, and from everyone that the token used to issue it came from. That's settled when it's issued, whatever happens to the earlier tokens afterwards.
 - A token that counts as coming from every admin also comes from one who was added later.
 - After a shut-out, accounts, versions and batches all stay, and a new token lets an account in again.
@@ -35,7 +34,7 @@
 - A percentage is above 0 and has at most four decimal places. One with more is refused, and never rounded.
 
 ### Batches and stock
-- Floor staff may start a batch of any blend, and need nobody's approval. They ask by the blend's number.
+- Floor staff may start a batch of any blend, and need nobody's approval.
 - A batch, a lot or a write-off is 1 g to 1,000 tonnes.
 - A share under a gram gets no priority for a leftover gram. So 99.9% and 0.1% of 100 g is refused, and not weighed as 99 g and 1 g.
 - Steps are in the order of their bin codes, as text.
@@ -47,7 +46,6 @@
 
 ### Requests
 - A request's body is at most 64 KiB.
-- A retry gets the first reply as it was, even if the batch has been canceled, the ingredient moved or the server upgraded since.
 - Writes are saved one at a time. Paging through a list misses no row, and a trace's pages together have just the batches that its last page counts.
 
 ## Known limits
@@ -56,7 +54,6 @@ The owner has accepted these.
 - Blenders choose the bin codes, which are painted on real bins, and are trusted not to spell names in them.
 - Floor staff can work out how much is in stock, by trying sizes and canceling the batches that start. They can look in the bins anyway.
 - Regions are typed, so `Sri  Lanka` with two spaces isn't `Sri Lanka`, and nor is `RİZE` the same as `Rize`. That can refuse a true claim. And `ß` counts as `ss`, so `Aßling` meets a claim about `Assling`, which can let a false one through.
-- Canceling a batch that was really made misleads later traces, since its grams go back to lots that no longer have them.
 - A lot can't be corrected or taken back, even if its code or its ingredient is wrong.
 - A frozen copy of the server holds up the others' writes.
 - `/healthz` gets 200 while the database is down.

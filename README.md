@@ -1,17 +1,36 @@
 # Blend Recipe Vault
 
-An HTTP service on Postgres that keeps versioned secret tea blend recipes, and gives floor staff only the weighing steps for their batch. It also tracks each delivery, so that one can be recalled.
+The vault keeps a tea company's blend recipes secret, and still lets its factory floor make them. A worker is told which bins to weigh from and how many grams, but never an ingredient's name or a percentage. The vault also records where each delivery of tea went, so that one can be recalled. It's an HTTP service that keeps its data in Postgres.
 
-## Running it
-Build it with `stet build`, which writes tmp/main. It needs Postgres 14 or later, and creates its own tables.
+Every caller signs in with a token, and has just one of three roles:
+- An **admin** adds accounts, and issues and ends their tokens. An admin can't read a recipe, though they can issue a blender's token.
+- A **blender** writes the recipes and looks after the stock, but can't start a batch.
+- **Floor staff** start batches and weigh them out. They know a blend only by its number.
 
-    export ADMIN_TOKEN=$(openssl rand -hex 16)
-    DATABASE_URL=postgres://user:password@localhost/vault tmp/main
+The rest of this page uses these words:
+- An **ingredient** is a tea from one region. It's kept in a **bin**, which holds nothing else and has a code such as `C-3`.
+- A **blend** is a named product, and a **version** is one numbered recipe for it, which gives each ingredient's percentage. A version never changes, so a blender changes a recipe by adding the next one.
+- An **origin claim** is a version's promise that at least some share of it comes from one region, such as 50% from Assam.
+- A **batch** is one run of a blend, of a given size. Each of its **steps** names a bin and the whole grams to weigh from it.
+- A **lot** is one delivery of an ingredient. A batch **draws** its grams from lots.
+- A **trace** lists the batches that used an ingredient or a lot, and how much each of them took.
 
-Or, to try it on a development database, run `sh kit/bin/with-database tmp/main`. It listens on 127.0.0.1:8080, unless HOST and PORT say otherwise. In a shell with the same ADMIN_TOKEN:
+## Making a first batch
+You need `stet`, Postgres 14 or later, `openssl`, and `curl` 7.82 or later. Run this in the project's folder. It builds the server, and starts it in the background on a new development database.
 
 ```sh
-api() { curl -s "127.0.0.1:8080$2" -H "Authorization: Bearer $1" ${3:+--json "$3"}; echo; }
+stet build
+export ADMIN_TOKEN=$(openssl rand -hex 16)
+DATABASE_URL= DATA=$(mktemp -d) sh kit/bin/with-database tmp/main > vault.log 2>&1 &
+SERVER=$!
+curl -s --retry 30 --retry-delay 1 --retry-connrefused -w '\n' 127.0.0.1:8080/healthz  # ok
+```
+
+Go on in the same shell. The admin adds Bea and Flo, Bea writes a recipe, and Flo gets the steps for 100 g of it.
+
+```sh
+# api TOKEN PATH sends a GET, and api TOKEN PATH BODY sends a POST.
+api() { curl -s "127.0.0.1:8080$2" -H "Authorization: Bearer $1" ${3:+--json} ${3:+"$3"}; echo; }
 token() { api "$ADMIN_TOKEN" "/accounts/$1/token" '{}' | cut -d '"' -f 4; }
 
 api "$ADMIN_TOKEN" /accounts '{"name": "Bea", "role": "blender"}'  # {"id":2}
@@ -26,8 +45,17 @@ api "$BEA" /blends/1/versions '{
   "origin_claim": {"region": "Assam", "min_percent": 50.4}}'
 
 api "$FLO" /batches '{"blend_id": 1, "grams": 100}'  # 49 g from A-1, and 51 g from C-3
-api "$BEA" /ingredients/1/batches                    # 51 g in all, in one batch
+api "$BEA" /ingredients/1/batches                    # its trace: 51 g in all, in one batch
 ```
+
+Flo is told to weigh 51 g of the Assam, because 50 g would break the claim. Each weight starts as its exact share, rounded down. Leftover grams go to the largest remainders, but to the claimed region's first if it needs them, and a tie goes to the ingredient that was added first. So rounding never breaks a claim. If it leaves an ingredient with 0 g, the batch is refused as too small.
+
+The examples of a recall and a move go on from here. When you've finished, stop the server with `kill $SERVER`.
+
+## Running it on your own database
+Set DATABASE_URL to an address such as `postgres://user:password@localhost/vault`, set ADMIN_TOKEN, and run tmp/main. It creates its own tables, and listens on 127.0.0.1:8080 unless HOST and PORT say otherwise. Several copies can share one database.
+
+ADMIN_TOKEN is the token of the first admin, who has account 1. The server won't start unless it has at least 16 bytes.
 
 ## Routes
 | Role | Route | What it does |
@@ -39,7 +67,7 @@ api "$BEA" /ingredients/1/batches                    # 51 g in all, in one batch
 | blender | `POST`, `GET /ingredients` | Adds or lists ingredients |
 | blender | `POST /ingredients/:id/move` | Moves it to another `bin`, for batches that start from then on. A bin that holds another ingredient gets 409 `bin_taken` |
 | blender | `GET /ingredients/:id/batches` | Lists the batches that used it, with the grams in each and in all |
-| blender | `POST`, `GET /ingredients/:id/lots` | Adds a delivery, called a lot, with its `code` and `grams`, or lists them |
+| blender | `POST`, `GET /ingredients/:id/lots` | Adds a lot, with its `code` and `grams`, or lists them |
 | blender | `POST /lots/:id/hold` | Sets `held`. No batch draws on a lot while it's held |
 | blender | `POST /lots/:id/write-off` | Takes `grams` out of a lot, for tea that's spilled or sent back |
 | blender | `GET /lots/:id/batches` | Lists the batches that drew on it, with the grams in each and in all |
@@ -54,12 +82,15 @@ api "$BEA" /ingredients/1/batches                    # 51 g in all, in one batch
 
 A list has `items`, and a `next` to pass as `?after=` if there are more. Malformed input gets 400. A refused version or batch gets 422, with the `code` `wrong_total`, `claim_not_met`, `repeated_ingredient`, `unknown_ingredient`, `too_many_lines` or `too_small`. A batch or a write-off that stock can't cover gets 409 `out_of_stock`. NOTES.md has the limits.
 
-To retry a write safely, send an `idempotency-key` header. A repeat changes nothing, and gets the first reply. But a repeated hold, release or shut-out only gets that while what it asked for stands: the lot's `held` is as asked, or there's no token that the shut-out would end now. Otherwise it gets 409 `stale_key`, and has to be sent with a new key. **A key lasts a day, and a later retry is done again,** so it can start a second batch or repeat a write-off.
+To retry a write safely, send an `idempotency-key` header. A repeat changes nothing, and gets the first reply as it was, even if a batch has been canceled, an ingredient moved or the server upgraded since. There are three exceptions:
+- A request that was refused doesn't use up its key, so its repeat is tried afresh.
+- A repeated request for a token gets a new token, which ends the first.
+- A repeated hold, release or shut-out only gets the first reply if what it asked for stands now, whatever happened in between. That means that the lot's `held` is as asked, or that there's no token that the shut-out would end. Otherwise it gets 409 `stale_key`, and has to be sent with a new key.
 
-Each weight starts as its exact share, rounded down. Leftover grams go to the largest remainders, but to the claimed region's first if it needs them. So rounding never breaks a claim, and a batch is only too small if that leaves an ingredient with 0 g.
+**A key lasts a day, and a later retry is done again,** so it can start a second batch or repeat a write-off.
 
 ## Stock, and a recall
-An ingredient has no limit until its first lot. From then on, a batch draws its weight from the lots that aren't held, oldest first. So if a bin already has tea in it, record that as the first lot. This goes on from the example above:
+An ingredient has no limit until its first lot. From then on, a batch draws its weight from the lots that aren't held, oldest first. So if a bin already has tea in it, record that as the first lot. This goes on from the first example:
 
 ```sh
 api "$BEA" /ingredients/1/lots '{"code": "HALMARI-27A", "grams": 600}'   # lot 1
@@ -107,7 +138,9 @@ A batch keeps the steps that it started with, even if those bins now hold other 
 | `{"bin": "C-3", "code": "held"}` | That step drew on a lot that's now held. It gets one warning, however many are |
 | `{"bin": "C-3", "code": "moved"}` | That step's tea isn't in that bin now. The warning never names the new bin |
 
-Don't weigh a batch that has a warning. Cancel it, and start another. Warnings are in the order of the steps, with `held` before `moved`, and last only as long as their cause. Canceled batches have them too.
+Don't weigh a batch that has a warning. Cancel it, and start another. **That's only for a batch that hasn't been made.** A finished batch gets warnings too, and canceling it misleads later traces, since its grams go back to lots that no longer have them.
+
+Warnings are in the order of the steps, with `held` before `moved`, and last only as long as their cause. Canceled batches have them too.
 
 ## When someone leaves
 Shut their account out. For a blender or a floor worker, that ends just their own token.
