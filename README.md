@@ -189,53 +189,64 @@ Take one at any time, even while the server runs. Move the file somewhere safe, 
 An ordinary restart or upgrade ends no token.
 
 ## How sure it is
-**Proved,** about recipes and weights (src/recipe.stet, src/weighing.stet, src/leftovers.stet and src/batches.stet):
-- A recipe passes its check exactly when it totals 100%, meets its origin claim, repeats no ingredient and has at most 500 of them.
-- A batch's weights add up to its size and honor the claim. Every ingredient gets at least a gram, and is less than a gram from its exact share.
-- Leftover grams go exactly as described under Routes, and a tie goes to the ingredient with the smaller id. A batch is too small exactly when that leaves an ingredient with 0 g, so never if each exact share is a gram or more.
-- Weighing always finishes, and never crashes.
-- Starting a batch weighs the recipe that it loaded, at the size that was asked for. It only succeeds once it has given exactly those weights to the database. That the floor is then shown those weights, each with the right bin, is only tested.
+Each rule below is marked with what checks it:
+- **Proved** means that `stet prove` shows it for every input.
+- **Database** means that Postgres checks it at every commit, whoever writes.
+- **Only tested** means that tests try it, and nothing more. Those marked **model** compare generated recipes or histories with a plain model.
 
-**Proved,** about stock (src/stock.stet and src/batches.stet). These start from a list of the batch's stocked ingredients in the order of its steps, each with its weight and its lots that aren't held, oldest first. Making that list is only tested.
-- A batch draws exactly its weight of each of those ingredients. No lot gives more than it has, and each is emptied before the next is begun.
-- A batch is out of stock exactly when the lots can't cover some weight, and the first such bin is the one that's picked. The reply that names it is only tested.
-- Starting a batch only succeeds once it has given exactly those draws to the database. Taking them out of the lots' remaining grams is only tested.
+The proofs can't see what a SQL statement reads or writes, or who a token belongs to. They say nothing of how long a reply takes. Nor do they stop the grams or a bin's code from giving something away (see the known limits in NOTES.md).
 
-**Proved,** about what floor staff learn (src/secrecy.stet, src/batches.stet, src/access.stet and src/main.stet). Floor staff must never see an ingredient's name or a percentage, and only this much of that is proved:
-- Starting a batch takes nothing from the recipe that it loaded but the version's number, and each ingredient's id and grams. Percentages, regions and the claim get no further than the weighing.
-- A batch that's too small gets the same refusal whatever the recipe. Loading the recipe can fail only with the database's own error, and no other route uses the code that loads it.
+| Recipes and weights | Checked by |
+|-|-|
+| A recipe passes its check exactly when it totals 100%, meets its origin claim, repeats no ingredient and has at most 500 of them. | Proved |
+| A saved version totals 100% and meets its claim. | Database |
+| A new batch's weights add up to its size and honor the claim, and each is less than a gram from its exact share. | Proved, database |
+| A new batch has just its version's ingredients. | Database |
+| Leftover grams go as the first example describes. A batch is too small exactly when that leaves an ingredient with 0 g, so never if each exact share is a gram or more. | Proved |
+| Weighing always finishes, and never crashes. | Proved |
+| Starting a batch weighs the recipe that it loaded, at the size that was asked for, and only succeeds once it has given those weights to the database. | Proved |
+| The right recipe is loaded, and the floor is shown its weights, each with the right bin. | Only tested, model |
+| No version, batch, draw or ingredient is changed or deleted, except that a batch can be canceled, once, and an ingredient can change its bin. | Database |
 
-**Proved,** about roles and tokens (src/access.stet and src/accounts.stet):
-- Only a blender passes the check for blenders, and only floor staff pass the check for floor staff. That each route makes the right check is only tested.
-- Each route for accounts requires the server library's staff role. That only admins have that role is only tested.
-- No role's check passes without also checking that the caller's token is still current. That this turns an old token away is only tested.
-- A token comes from its issuer, and from everyone that the issuer's token came from. Only the step that adds one admin to such a list is proved: it loses nobody, and adds nobody else. That it's given the right admin and list, and so that shutting someone out ends the right tokens, is only tested.
+| Stock, traces and moves | Checked by |
+|-|-|
+| A batch finds its stocked ingredients in the order of its steps, each with its weight and its lots that aren't held, oldest first. | Only tested, model |
+| From what it found, it draws exactly each weight. No lot gives more than it has, and each is emptied before the next is begun. It only starts once it has given those draws to the database. | Proved |
+| It's out of stock exactly when the lots that it found can't cover some weight, and it picks the first such bin. | Proved |
+| The refusal names that bin. | Only tested, model |
+| A new batch draws exactly its weight of each stocked ingredient, and nothing of any other or from a held lot, even if an older build starts it. | Database |
+| No lot goes below zero, or has more remaining and written off than was delivered. It's never deleted, and its ingredient, code and grams never change. | Database |
+| Draws come out of their lots, a cancel returns them once, and every gram of a lot is accounted for. | Only tested, model |
+| A trace finds each batch once, with the grams that it took. | Only tested, model |
+| A bin's code has the form that NOTES.md gives, and no two ingredients share a bin. | Database |
+| A new batch's steps name the bins that its ingredients are in, and no move can change them. | Database |
+| A move takes any free bin and changes no lot's grams. Later batches follow it, and earlier ones are shown as they were. | Only tested, model |
+| An opened batch warns of exactly the steps whose tea has moved or is held. | Only tested, model |
 
-**Where the proofs stop.** They can't see what a SQL statement reads or writes, or who a token belongs to. So they don't show that the right recipe is loaded, or that the rest of a reply to floor staff has no name, percentage or lot's code in it. They say nothing of how long a reply takes. Nor do they stop the grams or a bin's code from giving something away (see NOTES.md).
+| What floor staff learn | Checked by |
+|-|-|
+| Starting a batch takes nothing from the recipe that it loaded but the version's number, and each ingredient's id and grams. | Proved |
+| A batch that's too small gets the same refusal whatever the recipe. | Proved |
+| Loading that recipe can fail only with the database's own error, and no other route uses the code that loads it. | Proved |
+| No reply shows them an ingredient's name, a percentage, a lot's code or another person's batch. | Only tested |
 
-**Checked by the database at every commit,** whoever writes:
-- A version totals 100% and meets its claim.
-- A batch adds up and meets that claim. A new one has just its version's ingredients, each less than a gram from its exact share.
-- A new batch draws exactly its weight of each stocked ingredient, and nothing of any other, or from a held lot. So a build from before there were lots can't start a batch of a stocked ingredient.
-- No lot goes below zero, or has more remaining and written off than was delivered.
-- No version, batch, draw or ingredient can be updated or deleted, except that a batch can be canceled, once, and an ingredient can change its bin. A lot can't be deleted, and its ingredient, code and grams can't change.
-- No two ingredients are in the same bin. A new batch's steps name the bins that its ingredients are in, and no move can change them.
-- Account 1 has no stored token.
-- A bin's code has the form that NOTES.md gives. The server tests that again each time that it reads a step.
+| Roles and tokens | Checked by |
+|-|-|
+| Only a blender passes the check for blenders, and only floor staff pass theirs. Each route for accounts requires the server library's staff role. | Proved |
+| Sign-in finds the right account, only admins have that staff role, and each route makes the right check. | Only tested |
+| No role's check passes without also checking that the caller's token is still current. | Proved |
+| Only an account's newest token works, and a write that races the end of its token is saved before that or not at all. | Only tested |
+| Adding an issuer to the list of admins that a token comes from loses nobody, and adds nobody else. | Proved |
+| Each token gets the right list, so a shut-out ends just the right tokens, and the list of accounts shows this. | Only tested, model |
+| Account 1 has no stored token. | Database |
 
-**Only tested:**
-- That the statements behind floor staff's replies show them no name, percentage or other person's batch. On generated recipes and sizes, each reply's body is compared whole with a plain model's. For one pair of recipes that weigh alike, every route's replies are compared with each other.
-- That a trace finds each batch of an ingredient once, with the grams that the floor was told, against the same model.
-- That every gram of a lot is accounted for, that a cancel returns each gram to its lot once, and that both traces show this. Generated histories are compared with a plain model, and two real servers are sent 1,200 writes to stock, 16 at a time. The database doesn't check this sum, since each batch would have to add up all of its lots' draws again.
-- That a move takes any free bin, changes no lot's grams, and is followed by later batches and by `out_of_stock`, while earlier batches are shown as they were. The same histories have moves in them, and moves race each other and batches, in simulations and on two real servers.
-- That an opened batch warns of exactly the steps whose tea has moved or is held. Every batch in those histories is opened again and again, and compared with the model.
-- That floor staff never see a lot's code. For two lots that differ only in their codes, every route's replies are compared.
-- That the routes check, load, save and show the right rows, and match regions by name.
-- Sign-in, and which role each route asks for.
-- That only an account's newest token works, and that a write which races the end of its token is saved before that or not at all.
-- That shutting an account out ends its token and those that come from it, and no other, and that the list of accounts shows this. Generated histories, which begin with old tokens, are compared with a plain model.
-- That no list gains a row behind one that it has shown, however slow a write is.
-- That a 200 for a hold, a release or a shut-out means that it's in force. The histories of stock and of tokens repeat each earlier one, and a repeat races a release.
-- That each write refuses a body that it doesn't wholly understand, and saves nothing.
-- That a restore ends every stored token, and keeps everything else. A script runs the commands under Backups, and needs Postgres's `pg_dump`, `pg_restore` and `psql`. The server can't tell that it has been restored, so this holds only if you follow those steps.
-- Retries, and simultaneous writes.
+| Requests and restores | Checked by |
+|-|-|
+| The routes check, load, save and show the right rows, and match regions by name. | Only tested |
+| Each write refuses a body that it doesn't wholly understand, and saves nothing. | Only tested |
+| Retries work as described under Routes, and simultaneous writes go one after the other. | Only tested |
+| A 200 for a hold, a release or a shut-out means that it's in force. | Only tested, model |
+| No list gains a row behind one that it has shown, however slow a write is. | Only tested |
+| A restore ends every stored token and keeps everything else, but only if you follow the steps under Backups. The server can't tell that it has been restored. | Only tested |
+
+To check all of this, run `stet prove --thorough` and then `stet test --thorough --scripts`. The scripts need Python 3, and Postgres's `pg_dump`, `pg_restore` and `psql`. AGENTS.md is the guide to changing the code.
